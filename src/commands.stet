@@ -53,6 +53,8 @@ pub data Postamble {
 
 pub data Trailer { postamble: i32, version: u8 }
 
+pub const preamble_opcode: u8 = 247
+
 type OperandSize = Int where 1 <= it <= 4
 
 // Returns the command that starts at `offset`, and the offset of the one after it.

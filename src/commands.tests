@@ -1,8 +1,4 @@
-import codec
-
-fn hex(digits: Str) -> List<u8> {
-  codec.from_hex(digits.replace(" ", "")) else panic("the test's bytes are in hex")
-}
+import ./sample_files { hex }
 
 // Expects that the bytes are exactly this command, and that any less of them is refused.
 fn expect_command(digits: Str, expected: Command) {

@@ -3,7 +3,33 @@
 // `offset` is where the command at fault starts, counted in bytes from 0.
 pub data Damage { offset: Int, problem: Problem }
 
-pub type Problem = cut_short | undefined_opcode(u8)
+pub type Problem =
+  | cut_short
+  | undefined_opcode(u8)
+  | no_preamble
+  | wrong_version(u8)
+  | units_not_positive
+  | misplaced(opcode: u8, Section)
+  | unfinished(Section)
+  | wrong_pointer(Pointer, found: Int, expected: Int)
+  | units_differ
+  | wrong_page_count(found: Int, expected: Int)
+  | bad_padding
+
+pub table Section | place: Str             | ending: Str {
+  between_pages   | "between pages"        | "a postamble"
+  page            | "inside a page"        | "the end of the page"
+  postamble       | "inside the postamble" | "a trailer"
+}
+
+pub table Pointer | owner: Str      | target: Str {
+  previous_page   | "this page"     | "the previous page"
+  last_page       | "the postamble" | "the last page"
+  postamble       | "the trailer"   | "the postamble"
+}
+
+// What a backpointer holds when there's no page for it to point to.
+pub const no_page = -1
 
 Damage is Shown {
   fn text(self) -> Text { "damaged at byte {@offset}: {explain(@problem)}" }
@@ -13,5 +39,25 @@ fn explain(problem: Problem) -> Text {
   match problem {
     :cut_short => "the file ends before this command is complete"
     :undefined_opcode(opcode) => "opcode {opcode} isn't a DVI version 2 command"
+    :no_preamble => "this isn't a DVI file, since it doesn't begin with a preamble"
+    :wrong_version(version) => "the version is {version}, and only version 2 can be read"
+    :units_not_positive => "the numerator, denominator and magnification must all be positive"
+    :misplaced(opcode, section) => "opcode {opcode} isn't allowed {section.place}"
+    :unfinished(section) => "the file ends without {section.ending}"
+    :wrong_pointer(pointer, found, expected) => explain_pointer(pointer, found, expected)
+    :units_differ => "the postamble's units or magnification differ from the preamble's"
+    :wrong_page_count(found, expected) =>
+      "the postamble's page count is {found}, but the file has {expected}"
+    :bad_padding => "the trailer must be followed by four or more bytes of 223, and nothing else"
   }
+}
+
+fn explain_pointer(pointer: Pointer, found: Int, expected: Int) -> Text {
+  truth = if expected == no_page {
+    "no page comes before it, so it should be {no_page}"
+  } else {
+    "{pointer.target} starts at byte {expected}"
+  }
+
+  "{pointer.owner}'s backpointer is {found}, but {truth}"
 }
