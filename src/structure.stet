@@ -9,6 +9,7 @@
 // No pointer is ever followed. Each is compared with the place where its target was really found.
 import ./commands { Command, Postamble, Preamble, Trailer, Units }
 import ./damage { Damage, Pointer, Section, no_page }
+import ./linking { is_linked, is_linked_from }
 
 const version = 2
 const padding_byte = 223
@@ -33,11 +34,15 @@ pub fn read_preamble(file: [u8]) -> (Preamble, Size) fails Damage {
 // Passes each command and its offset to `visit`, in order, and stops before the first that breaks
 // the frame. Returns the number of pages.
 pub fn walk<E>(file: [u8], visit: fn(Size, Command) fails E) -> Int fails E | Damage {
+  claim if succeeds { is_linked(file) }
+
   (preamble, body) = read_preamble(file)
   visit(0, :preamble(preamble))
 
   var frame = Frame { units: preamble.units }, offset = body
   loop {
+    invariant is_linked(file) == is_linked_from(file, offset, frame.last_page, frame.postamble)
+
     if offset == file.size { fail Damage { offset, problem: :unfinished(frame.section) } }
     (command, next) = commands.decode(file, offset)
     if not is_allowed(command, frame.section) {
@@ -57,6 +62,11 @@ pub fn walk<E>(file: [u8], visit: fn(Size, Command) fails E) -> Int fails E | Da
 
 // Checks the frame alone, and returns the number of pages.
 pub fn check_frame(file: [u8]) -> Int fails Damage {
+  claim if succeeds { is_linked(file) }
+  claim if fails Damage { problem: :wrong_pointer(_, _, _), .. } { not is_linked(file) }
+  claim terminates
+  claim never panics
+
   walk(file, (_, _) => {})
 }
 
@@ -77,7 +87,7 @@ type Frame {
   section: Section = :between_pages,
   page_count: Int = 0,
   last_page: Int = no_page,
-  postamble: Size = 0,
+  postamble: Int = -1,
 }
 
 fn Frame.accept(edit self, offset: Size, command: Command) {
