@@ -38,6 +38,10 @@ pub data FontDefinition { number: i32, checksum: u32, size: i32, design_size: i3
 // A file unit is numerator / denominator × 10^-7 meters, and a magnification of 1000 is true size.
 pub data Units { numerator: i32, denominator: i32, magnification: i32 }
 
+pub fn Units.are_positive(self) -> Bool {
+  @numerator > 0 and @denominator > 0 and @magnification > 0
+}
+
 pub data Preamble { version: u8, units: Units, comment: [u8] }
 
 // `counts` are TeX's \count0 to \count9, which number the page.

@@ -23,11 +23,7 @@ pub fn read_preamble(file: [u8]) -> (Preamble, Size) fails Damage {
   if file.first() != commands.preamble_opcode { fail Damage { offset: 0, problem: :no_preamble } }
   (:preamble(preamble), next) = commands.decode(file, 0) else never
   check_version(0, preamble.version)
-  units = preamble.units
-  if units.numerator <= 0 or units.denominator <= 0 or units.magnification <= 0 {
-    fail Damage { offset: 0, problem: :units_not_positive }
-  }
-
+  if not preamble.units.are_positive() { fail Damage { offset: 0, problem: :units_not_positive } }
   (preamble, next)
 }
 

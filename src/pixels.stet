@@ -1,0 +1,43 @@
+// Converts file units to pixels. The factor is kept as an exact fraction, so that the answer on a
+// tie doesn't depend on floating-point error.
+import ./commands { Units }
+
+// Dots per inch. Its places and its limit keep every product below within an i128.
+pub type Resolution = Decimal(3) where 0 < it <= 1_000_000, "must be above 0 and at most 1000000"
+
+// A file may choose units so large that a position in pixels doesn't fit in 64 bits.
+pub type Pixels = i128
+
+// An inch is 254,000 × 10^-7 meters, and a magnification and a resolution are each in thousandths.
+const divisor = 254_000 * 1000 * 1000
+
+// There are `pixels` pixels in every `units` file units.
+pub type Scale { pub readonly pixels: i128, pub readonly units: i128 }
+  where 1 <= pixels <= i128(1) << 92, 1 <= units <= i128(1) << 69
+
+pub fn Scale.new(units: Units, resolution: Resolution) -> Scale {
+  require units.are_positive()
+
+  Scale {
+    pixels: i128(units.numerator) * units.magnification * resolution.units,
+    units: i128(units.denominator) * divisor,
+  }
+}
+
+// Returns the nearest whole number of pixels. A half goes away from zero.
+pub fn Scale.round(self, length: i32) -> Pixels {
+  claim 2 * (result * @units - length * @pixels).abs() <= @units
+  claim if 2 * (result * @units - length * @pixels).abs() == @units {
+    (result * @units > length * @pixels) == (length > 0)
+  }
+
+  (@pixels * length).div_round(@units, :half_up) else never
+}
+
+// Returns the fewest pixels that cover a length. Rules use this, so that a thin one doesn't vanish.
+pub fn Scale.round_up(self, length: i32) -> Pixels {
+  claim (result - 1) * @units < length * @pixels <= result * @units
+  claim if length > 0 { result > 0 }
+
+  (@pixels * length).div_round(@units, :ceiling) else never
+}
