@@ -15,6 +15,8 @@ pub type Problem =
   | units_differ
   | wrong_page_count(found: Int, expected: Int)
   | bad_padding
+  | position_overflow
+  | pop_without_push
 
 pub table Section | place: Str             | ending: Str {
   between_pages   | "between pages"        | "a postamble"
@@ -49,6 +51,8 @@ fn explain(problem: Problem) -> Text {
     :wrong_page_count(found, expected) =>
       "the postamble's page count is {found}, but the file has {expected}"
     :bad_padding => "the trailer must be followed by four or more bytes of 223, and nothing else"
+    :position_overflow => "this moves to a position that doesn't fit in 32 bits"
+    :pop_without_push => "this pop has no push to match it"
   }
 }
 
