@@ -17,6 +17,10 @@ pub type Problem =
   | bad_padding
   | position_overflow
   | pop_without_push
+  | bad_font_size(i32)
+  | font_redefined(i32)
+  | font_undefined(i32)
+  | font_not_in_postamble(i32)
 
 pub table Section | place: Str             | ending: Str {
   between_pages   | "between pages"        | "a postamble"
@@ -53,6 +57,10 @@ fn explain(problem: Problem) -> Text {
     :bad_padding => "the trailer must be followed by four or more bytes of 223, and nothing else"
     :position_overflow => "this moves to a position that doesn't fit in 32 bits"
     :pop_without_push => "this pop has no push to match it"
+    :bad_font_size(font) => "font {font}'s size and design size must be from 1 to 2^27 - 1"
+    :font_redefined(font) => "this definition of font {font} differs from the earlier one"
+    :font_undefined(font) => "font {font} is selected before it's defined"
+    :font_not_in_postamble(font) => "the postamble doesn't define font {font}"
   }
 }
 

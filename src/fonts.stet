@@ -1,0 +1,48 @@
+// The fonts that a file has defined so far.
+import codec
+import ./commands { FontDefinition }
+import ./damage { Problem }
+import ./widths { FontSize }
+
+// `name` is in the form that the report prints and the width table uses.
+pub data Font { number: i32, name: Text, checksum: u32, size: FontSize, design_size: FontSize }
+
+pub type Fonts {
+  by_number: Map<i32, Font> = Map(),
+  awaited: Set<i32> = Set(),  // those that the postamble has yet to repeat
+}
+
+pub fn Fonts.new() -> Fonts { Fonts {} }
+
+// A font may be defined again, as the postamble does, but only in the same way.
+pub fn Fonts.define(edit self, definition: FontDefinition) -> Font fails Problem {
+  number = definition.number
+  font = Font {
+    number,
+    name: printable_name(definition.name),
+    checksum: definition.checksum,
+    size: FontSize.of(definition.size) else fail Problem.bad_font_size(number),
+    design_size: FontSize.of(definition.design_size) else fail Problem.bad_font_size(number),
+  }
+
+  if @by_number.get_or_insert(number, font) != font { fail Problem.font_redefined(number) }
+  _ = @awaited.swap_remove(number)
+  font
+}
+
+pub fn Fonts.get(self, number: i32) -> read Font fails Problem {
+  @by_number.get(number) else fail Problem.font_undefined(number)
+}
+
+pub fn Fonts.begin_postamble(edit self) { @awaited = Set.of(@by_number.keys()) }
+
+pub fn Fonts.end_postamble(self) fails Problem {
+  if @awaited.keys().min() is some(number) { fail Problem.font_not_in_postamble(number) }
+}
+
+// Makes any name one word of printable ASCII that a width table can hold. No two names get the
+// same.
+fn printable_name(name: [u8]) -> Text {
+  if name.is_empty() { return `""` }
+  codec.escape_bytes(name).replace(" ", `\x20`).replace("#", `\x23`)
+}
