@@ -17,6 +17,9 @@ pub type Problem =
   | bad_padding
   | position_overflow
   | pop_without_push
+  | push_without_pop(count: Int)
+  | depth_understated(found: Int, needed: Int)
+  | no_font_selected
   | bad_font_size(i32)
   | font_redefined(i32)
   | font_undefined(i32)
@@ -57,6 +60,10 @@ fn explain(problem: Problem) -> Text {
     :bad_padding => "the trailer must be followed by four or more bytes of 223, and nothing else"
     :position_overflow => "this moves to a position that doesn't fit in 32 bits"
     :pop_without_push => "this pop has no push to match it"
+    :push_without_pop(count) => "the page ends with {count.with_noun("push", "pushes")} not popped"
+    :depth_understated(found, needed) =>
+      "the postamble's stack depth is {found}, but the pages need {needed}"
+    :no_font_selected => "this character comes before the page has selected a font"
     :bad_font_size(font) => "font {font}'s size and design size must be from 1 to 2^27 - 1"
     :font_redefined(font) => "this definition of font {font} differs from the earlier one"
     :font_undefined(font) => "font {font} is selected before it's defined"

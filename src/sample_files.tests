@@ -33,3 +33,9 @@ pub fn dvi(pages: [List<u8>], fonts: [u8] = [], max_depth: Int = 0) -> List<u8> 
 pub fn patched(file: [u8], offset: Int, bytes: [u8]) -> List<u8> {
   concat([file[..offset], bytes, file[offset + bytes.size..]])
 }
+
+// Returns the 16 bytes and the name that define a font, with a design size of 10 points.
+pub fn font(font_number: u8, name: Str, size: Int) -> List<u8> {
+  sizes = number(size) + number(655_360)
+  concat([[243, font_number], number(0), sizes, [0, u8(name.size)], name])
+}

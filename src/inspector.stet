@@ -1,0 +1,128 @@
+// Carries out a DVI file's commands, and says what each of them puts where.
+import ./commands { Advance, Command, Page, Postamble, Preamble, Rule, Trailer }
+import ./damage { Damage, Problem }
+import ./fonts { Font, Fonts }
+import ./linking
+import ./pen { Pen }
+import ./pixels { Pixels, Resolution, Scale }
+import ./structure
+import ./widths { Widths }
+
+// Something for the report to list.
+pub type Finding =
+  | preamble(Preamble)
+  | font(Font)
+  | page(number: Int, Page)
+  | character(Place, font: Font, code: i32)
+  | rule(Place, Rule, PixelSize?)  // A rule has no size in pixels if it's invisible.
+  | special(Place, [u8])
+  | postamble(Postamble)
+  | trailer(Trailer)
+
+// A point on the page, in file units and in pixels.
+pub data Place { h: i32, v: i32, hh: Pixels, vv: Pixels }
+
+pub data PixelSize { width: Pixels, height: Pixels }
+
+// The table has no width for the character that's set at `offset`.
+pub data MissingWidth { offset: Int, font_name: Text, code: i32 }
+
+// Passes each finding and its offset to `list`, in order, until the file ends or can't be followed.
+// Returns the number of pages.
+pub fn inspect<E>(
+  file: [u8],
+  table: Widths,
+  resolution: Resolution,
+  list: fn(Size, Finding) fails E,
+) -> Int fails E | Damage | MissingWidth {
+  claim if succeeds { linking.is_linked(file) }
+
+  (preamble, _) = structure.read_preamble(file)
+  var inspector = Inspector { scale: Scale(preamble.units, resolution) }
+  structure.walk(file, (offset, command) => {
+    finding = inspector.run(offset, command, table) catch Problem(problem) {
+      fail Damage { offset, problem }
+    }
+
+    if finding is some(found) { list(offset, found) }
+  })
+}
+
+type Inspector {
+  scale: Scale,
+  fonts: Fonts = Fonts(),
+  pen: Pen = Pen(),
+  font: Font? = none,  // the one that's selected, which a push doesn't save
+  page_number: Int = 0,
+  max_depth: Size = 0,
+}
+
+fn Inspector.run(edit self, offset: Size, command: Command, table: Widths) -> Finding? {
+  match command {
+    :character(code, advance) => return @typeset_character(offset, code, advance, table)
+    :rule(rule, advance) => return @typeset_rule(rule, advance)
+    :right(distance) => @pen.position.move_right(distance, @font?.size else 0, @scale)
+    :down(distance) => @pen.position.move_down(distance)
+    :push => {
+      @pen.push()
+      @max_depth = max(@max_depth, @pen.depth())
+    }
+    :pop => @pen.pop()
+    :select_font(number) => @font = @fonts.get(number)
+    :special(bytes) => return :special(@place(), bytes)
+    :nop => {}
+    :define_font(definition) => return :font(@fonts.define(definition))
+    :begin_page(page) => {
+      @pen = Pen()
+      @font = none
+      @page_number += 1
+      return :page(@page_number, page)
+    }
+    :end_page => if @pen.depth() > 0 { fail Problem.push_without_pop(@pen.depth()) }
+    :preamble(preamble) => return :preamble(preamble)
+    :postamble(postamble) => {
+      if postamble.max_depth < @max_depth {
+        fail Problem.depth_understated(postamble.max_depth, @max_depth)
+      }
+
+      @fonts.begin_postamble()
+      return :postamble(postamble)
+    }
+    :trailer(trailer) => {
+      @fonts.end_postamble()
+      return :trailer(trailer)
+    }
+  }
+
+  none
+}
+
+fn Inspector.typeset_character(
+  edit self,
+  offset: Size,
+  code: i32,
+  advance: Advance,
+  table: Widths,
+) -> Finding {
+  font = @font else fail Problem.no_font_selected
+  place = @place()
+  if advance == :set {
+    width = table.get(font.name, code) else fail MissingWidth { offset, font_name: font.name, code }
+    @pen.position.pass_character(widths.in_file_units(width, font.size), @scale)
+  }
+
+  :character(place, font, code)
+}
+
+fn Inspector.typeset_rule(edit self, rule: Rule, advance: Advance) -> Finding {
+  place = @place()
+  if advance == :set { @pen.position.pass_rule(rule.width, @scale) }
+  if rule.width <= 0 or rule.height <= 0 { return :rule(place, rule, none) }
+  size = PixelSize { width: @scale.round_up(rule.width), height: @scale.round_up(rule.height) }
+  :rule(place, rule, size)
+}
+
+fn Inspector.place(self) -> Place {
+  position = @pen.position
+  Place { h: position.h, v: position.v, hh: position.hh, vv: @scale.round(position.v) }
+}

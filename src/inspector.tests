@@ -1,0 +1,72 @@
+import ./sample_files { dvi, font, hex }
+
+// Font 0 is cmr10 at 10 points, and font 1 at 20. With both, the first page's body is at byte 102.
+fn with_fonts(pages: [Str], max_depth: Int = 1) -> List<u8> {
+  fonts = font(0, "cmr10", 655_360) + font(1, "cmr10", 1_310_720)
+  dvi(pages.map(page => hex(page)), fonts, max_depth)
+}
+
+// Returns h, v, hh and vv for each character and rule at 300 dpi. Only "l" (6c) has a width, which
+// in font 0 is 182,045 units, or 11.53 pixels.
+fn places(file: [u8]) -> List<Text> {
+  var found = List<Text>()
+  _ = inspect(file, widths.parse("cmr10 108 0.277779"), 300, (_, finding) => {
+    if finding is :character(at, _, _) | :rule(at, _, _) {
+      found.push("{at.h} {at.v} {at.hh} {at.vv}")
+    }
+  })
+
+  found
+}
+
+fn expect_damage(file: [u8], offset: Int, problem: Problem) {
+  expect places(file) fails Damage(found) and found == Damage { offset, problem }
+}
+
+test "a word drifts, a pop keeps the drift, and a large move ends it" {
+  expect places(with_fonts(["ab 6c 6c 8d 91 040000 6c 8e 6c"]))
+    == ["0 0 0 0", "182045 0 12 0", "626234 0 40 0", "364090 0 24 0"]
+}
+
+test "the threshold and the widths follow the font's size" {
+  // A move of 112,000 units is over a sixth of font 0's size, and under a sixth of font 1's.
+  expect places(with_fonts(["ab 6c 6c 91 01b580 6c"]))[2] == "476090 0 30 0"
+  expect places(with_fonts(["ab 6c 6c ac 91 01b580 6c 6c"]))[2..]
+    == ["476090 0 31 0", "840180 0 54 0"]
+}
+
+test "a pop doesn't restore the font" {
+  expect places(with_fonts(["ab 8d ac 8e 6c 6c"]))[1] == "364090 0 23 0"
+}
+
+test "a put doesn't move, and needs no width" {
+  expect places(with_fonts(["ab 85 41 89 00000001 00100000 6c"])) == List.filled(3, "0 0 0 0")
+}
+
+test "a set needs a width for that very code" {
+  expect places(with_fonts(["ab 81 016c"])) fails MissingWidth(missing)
+    and missing == MissingWidth { offset: 103, font_name: "cmr10", code: 364 }
+}
+
+test "a rule moves the position even if it's invisible" {
+  expect places(with_fonts(["ab 84 00000000 00000001 6c"])) == ["0 0 0 0", "1 0 1 0"]
+}
+
+test "each page starts at the origin, with no spacings and no font" {
+  expect places(with_fonts(["ab 96 0a0000 a4 0a0000 6c", "ab 93 a1 6c"]))
+    == ["655360 655360 42 42", "0 0 0 0"]
+  expect_damage(with_fonts(["ab", "6c"]), 149, :no_font_selected)
+}
+
+test "a page that breaks the format's rules is damaged" {
+  expect_damage(with_fonts(["ad"]), 102, :font_undefined(2))
+  expect_damage(with_fonts(["8e"]), 102, :pop_without_push)
+  expect_damage(with_fonts(["8d 8d", "8e 8e"]), 104, :push_without_pop(2))
+  expect_damage(with_fonts(["92 7fffffff 8f 01"]), 107, :position_overflow)
+}
+
+test "the postamble has to cover the depth and the fonts that the pages use" {
+  expect_damage(with_fonts(["8d 8d 8e 8e", ""]), 153, :depth_understated(1, 2))
+  expect places(with_fonts(["8d 8d 8e 8e"], max_depth: each(2, 3))).is_empty()
+  expect_damage(dvi([font(5, "f", 1)]), 107, :font_not_in_postamble(5))
+}
