@@ -27,6 +27,12 @@ pub data PixelSize { width: Pixels, height: Pixels }
 // The table has no width for the character that's set at `offset`.
 pub data MissingWidth { offset: Int, font_name: Text, code: i32 }
 
+MissingWidth is Shown {
+  fn text(self) -> Text {
+    "no width for {@font_name} {@code}, which is set at byte {@offset}"
+  }
+}
+
 // Passes each finding and its offset to `list`, in order, until the file ends or can't be followed.
 // Returns the number of pages.
 pub fn inspect<E>(

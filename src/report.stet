@@ -1,0 +1,52 @@
+// The report's layout. Each line has a command's byte offset, what it is, and then named values.
+import codec
+import ./commands { Units }
+import ./inspector { Finding, Place }
+import ./pixels { Resolution }
+
+pub fn line(offset: Size, finding: Finding, resolution: Resolution) -> Text {
+  description = match finding {
+    :preamble(preamble) => "preamble version={preamble.version} {units_text(preamble.units)}"
+      + " dpi={resolution.text().without_trailing_zeros()} comment={quoted(preamble.comment)}"
+    :font(font) => "font {font.number} name={font.name} size={font.size} design={font.design_size}"
+      + " checksum={font.checksum}"
+    :page(number, page) =>
+      "page {number} counts={counts_text(page.counts)} previous={page.previous_page}"
+    :character(place, font, code) =>
+      "  char {place_text(place)} font={font.number} name={font.name} code={code}{as_ascii(code)}"
+    :rule(place, rule, pixels) => {
+      drawn = if pixels is some(size) { "pixels={size.width}x{size.height}" } else { "invisible" }
+      "  rule {place_text(place)} width={rule.width} height={rule.height} {drawn}"
+    }
+    :special(place, bytes) => "  special {place_text(place)} {quoted(bytes)}"
+    :postamble(postamble) => "postamble last={postamble.last_page} pages={postamble.page_count}"
+      + " depth={postamble.max_depth} height={postamble.max_height} width={postamble.max_width}"
+    :trailer(trailer) => "trailer postamble={trailer.postamble}"
+  }
+
+  "{offset}: {description}\n"
+}
+
+// Only the report of a sound file ends with this line.
+pub fn verdict(page_count: Int) -> Text {
+  "ok: {page_count.with_noun("page", "pages")}, and every backpointer matches\n"
+}
+
+fn units_text(units: Units) -> Text {
+  "units={units.numerator}/{units.denominator} magnification={units.magnification}"
+}
+
+fn place_text(place: Place) -> Text { "h={place.h} v={place.v} hh={place.hh} vv={place.vv}" }
+
+// Leaves out the zeros at the end, as TeX does when it logs a page.
+fn counts_text(counts: [i32; 10]) -> Text {
+  last = counts.find_last_where(count => count != 0) else 0
+  counts[..last + 1].map(count => "{count}").join(".")
+}
+
+// This is only a hint, since a font may put any glyph at any code.
+fn as_ascii(code: i32) -> Text {
+  if u8.of(code) is some(byte) and byte is '!'..='~' { " ({Char(byte)})" } else { "" }
+}
+
+fn quoted(bytes: [u8]) -> Text { "\"{codec.escape_bytes(bytes)}\"" }
