@@ -12,8 +12,13 @@ pub fn number(value: Int, size: Int = 4) -> List<u8> {
 
 // Returns a file in TeX's units with these page bodies, and `fonts` both before the pages and in
 // the postamble. With no fonts, the first page starts at byte 15. A page adds 46 bytes to its body.
-pub fn dvi(pages: [List<u8>], fonts: [u8] = [], max_depth: Int = 0) -> List<u8> {
-  units = concat([number(25_400_000), number(473_628_672), number(1000)])
+pub fn dvi(
+  pages: [List<u8>],
+  fonts: [u8] = [],
+  max_depth: Int = 0,
+  magnification: Int = 1000,
+) -> List<u8> {
+  units = concat([number(25_400_000), number(473_628_672), number(magnification)])
   var file = concat([hex("f7 02"), units, hex("00"), fonts]), last_page = -1
   for index, body in pages {
     start = file.size
