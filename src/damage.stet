@@ -18,6 +18,7 @@ pub type Problem =
   | position_overflow
   | pop_without_push
   | push_without_pop(count: Int)
+  | stack_too_deep
   | depth_understated(found: Int, needed: Int)
   | no_font_selected
   | bad_font_size(i32)
@@ -61,6 +62,7 @@ fn explain(problem: Problem) -> Text {
     :position_overflow => "this moves to a position that doesn't fit in 32 bits"
     :pop_without_push => "this pop has no push to match it"
     :push_without_pop(count) => "the page ends with {count.with_noun("push", "pushes")} not popped"
+    :stack_too_deep => "this push makes the stack deeper than a postamble can declare"
     :depth_understated(found, needed) =>
       "the postamble's stack depth is {found}, but the pages need {needed}"
     :no_font_selected => "this character comes before the page has selected a font"

@@ -60,7 +60,7 @@ type Inspector {
   pen: Pen = Pen(),
   font: Font? = none,  // the one that's selected, which a push doesn't save
   page_number: Int = 0,
-  max_depth: Size = 0,
+  max_depth: u16 = 0,  // The postamble has 16 bits for this.
 }
 
 fn Inspector.run(edit self, offset: Size, command: Command, table: Widths) -> Finding? {
@@ -71,7 +71,8 @@ fn Inspector.run(edit self, offset: Size, command: Command, table: Widths) -> Fi
     :down(distance) => @pen.position.move_down(distance)
     :push => {
       @pen.push()
-      @max_depth = max(@max_depth, @pen.depth())
+      depth = u16.of(@pen.depth()) else fail Problem.stack_too_deep
+      @max_depth = max(@max_depth, depth)
     }
     :pop => @pen.pop()
     :select_font(number) => @font = @fonts.get(number)

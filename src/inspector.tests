@@ -1,4 +1,4 @@
-import ./sample_files { dvi, font, hex }
+import ./sample_files { dvi, font, hex, patched }
 
 // Font 0 is cmr10 at 10 points, and font 1 at 20. With both, the first page's body is at byte 102.
 fn with_fonts(pages: [Str], max_depth: Int = 1) -> List<u8> {
@@ -69,4 +69,30 @@ test "the postamble has to cover the depth and the fonts that the pages use" {
   expect_damage(with_fonts(["8d 8d 8e 8e", ""]), 153, :depth_understated(1, 2))
   expect places(with_fonts(["8d 8d 8e 8e"], max_depth: each(2, 3))).is_empty()
   expect_damage(dvi([font(5, "f", 1)]), 107, :font_not_in_postamble(5))
+}
+
+test "the stack may be as deep as a postamble can declare, and no deeper" {
+  deepest = "8d".repeat(65_535) + "8e".repeat(65_535)
+  expect places(with_fonts([deepest], max_depth: 65_535)).is_empty()
+  expect_damage(with_fonts(["8d" + deepest]), 102 + 65_535, :stack_too_deep)
+}
+
+const hello: [u8] = embed "../examples/hello.dvi"
+const hello_widths: [u8] = embed "../examples/widths.txt"
+
+test "with any one byte changed, a file is listed or refused at a place inside it" {
+  set_time_limit(120s)
+  table = widths.parse(hello_widths.utf8_lossy())
+  for at in 0..hello.size {
+    for byte in 0..256 {
+      _ = inspect(patched(hello, at, [u8(byte)]), table, 300, (_, _) => {}) catch e {
+        offset = match e {
+          Damage(found) => found.offset
+          MissingWidth(missing) => missing.offset
+        }
+
+        expect 0 <= offset <= hello.size
+      }
+    }
+  }
 }

@@ -29,7 +29,8 @@ pub fn line(offset: Size, finding: Finding, resolution: Resolution) -> Text {
 
 // Only the report of a sound file ends with this line.
 pub fn verdict(page_count: Int) -> Text {
-  "ok: {page_count.with_noun("page", "pages")}, and every backpointer matches\n"
+  noun = if page_count == 1 { "page" } else { "pages" }
+  "ok: {page_count} {noun}, and every backpointer matches\n"
 }
 
 fn units_text(units: Units) -> Text {
