@@ -17,3 +17,20 @@
 5. A width is never guessed. If my table lacks one, I'm told which.
 6. No file, however damaged, crashes or hangs the command or sends control codes to my terminal.
    I'm told the byte where the damage is.
+
+## Other rules
+- Besides a wrong pointer, these are damage: a command that's cut short, undefined or in the wrong
+  section; units or font sizes outside the format's range; a position that doesn't fit in 32 bits;
+  a page whose pushes and pops don't pair up; and a character with no font selected.
+- The postamble has to repeat the preamble's units and every font, count the pages (modulo 65,536,
+  as TeX does), and declare at least the stack depth that the pages use. It may add unused fonts.
+- The trailer has to point to the postamble, and be followed only by four or more bytes of 223.
+- A font has to be defined before it's selected, and may be defined again only in the same way.
+- A file with no pages is sound.
+- A character that's put, and not set, doesn't move the position, so it needs no width.
+- A code above 255 needs its own line in the table. DVItype would use the width of its lowest byte.
+- A table that gives one character twice is refused, even if the widths agree.
+- After a missing width, only the commands' order, the pointers and the page count and units are
+  checked. If those are damaged, both messages are printed and the exit code is 1.
+- Names, comments and specials are printed in ASCII, with escapes such as `\x1b`. In a font's name a
+  space is `\x20` and `#` is `\x23`, and an empty name is `""`.
