@@ -67,8 +67,8 @@ Every standard command, opcodes 0 to 249, is read. These aren't covered:
 **Proved:**
 - The `ok:` line is only produced for a file whose backpointers all match, where a page's real
   start is found by stepping through the bytes from the first.
-- The check of a file's sections and pointers ends on any file, and never blames a pointer in a file
-  whose pointers all match.
+- The check of a file's sections and pointers, taken apart from the listing, ends on any file and
+  never blames a pointer if they all match. That it accepts sound files is only tested.
 - Each character's advance, rule's advance and move changes the position as "Pixels" says, given
   its length and the font's size. None takes `hh` more than one pixel further from `h` rounded.
 - A pop restores exactly the position on top of the stack, and a push puts the current one there.

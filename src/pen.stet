@@ -37,8 +37,11 @@ pub fn Position.pass_character(edit self, width: i32, scale: Scale) fails Proble
 
 // The pixel position advances by the rule's width as it's drawn, so that what follows touches it.
 pub fn Position.pass_rule(edit self, width: i32, scale: Scale) fails Problem {
+  claim fails == (not is_in_range(old @h + width))
   claim if succeeds {
-    @h == old @h + width and @hh == old @hh + scale.round_up(width)
+    self == Position { ..old self, h: @h, hh: @hh }
+      and @h == old @h + width
+      and @hh == old @hh + scale.round_up(width)
   }
 
   claim (drift(self, scale) - drift(old self, scale)).abs() <= 1
@@ -73,6 +76,7 @@ pub fn Position.move_right(edit self, distance: Distance, font_size: i32, scale:
 }
 
 pub fn Position.move_down(edit self, distance: Distance) fails Problem {
+  claim fails == (not is_in_range(old @v + length_of(distance, old self)))
   claim if succeeds { @v == old @v + length_of(distance, old self) }
   claim @h == old @h and @hh == old @hh
 

@@ -38,6 +38,7 @@ pub fn walk<E>(file: [u8], visit: fn(Size, Command) fails E) -> Int fails E | Da
   var frame = Frame { units: preamble.units }, offset = body
   loop {
     invariant is_linked(file) == is_linked_from(file, offset, frame.last_page, frame.postamble)
+    decreases file.size - offset
 
     if offset == file.size { fail Damage { offset, problem: :unfinished(frame.section) } }
     (command, next) = commands.decode(file, offset)
