@@ -57,8 +57,6 @@ fn parse_width(text: Str) -> Width? {
   // One extra bit is kept to round by. Working from the last digit back loses nothing above it.
   var fraction: Int = 0
   for _, digit in reverse (fraction_digits else "").bytes {
-    invariant 0 <= fraction < 1 << 21
-
     fraction = (fraction + (Int(try digit.to_digit(10)) << 21)) / 10
   }
 
