@@ -84,6 +84,33 @@ test "the file's own text can't reach the terminal unescaped" with scenarios {
   })
 }
 
+// Every byte but 0, which leaves few enough for a comment or a name to hold.
+fn all_bytes() -> List<u8> { List.filled_by(255, i => u8(i + 1)) }
+
+test "whatever bytes a file holds, it gets one line of plain ASCII for each thing" with scenarios {
+  special = hex("ef ff") + all_bytes()
+  characters = List.filled_by(256, code => hex("85") + number(code, 1)).join([])
+  page = special + hex("ab") + characters
+  with_files(dvi([page], font(0, all_bytes(), 1), comment: all_bytes()), "", () => {
+    run = run_command("in.dvi -w table")
+    expect run.exit_code == 0 and run.stderr == ""
+    expect run.stdout.bytes.all(byte => byte is ' '..='~' | '\n')
+    expect run.stdout.count("\n") == 256 + 8
+  })
+}
+
+test "a missing width is named as the table has to give it, however odd the name" with scenarios {
+  // This is the longest name, with 255 bytes for its folder and 255 for its file.
+  definition = concat([font(0, "", 1)[..14], hex("ffff"), hex("1b2023".repeat(170))])
+  name = `\x1b\x20\x23`.repeat(170)
+  with_files(dvi([hex("ab 41")], definition), "", () => {
+    expect run_command("in.dvi -w table").stderr
+      == "dvi-inspect: table: no width for {name} 65, which is set at byte 587\n"
+    scenarios.write_file("table", "{name} 65 0.5")
+    expect run_command("in.dvi -w table").exit_code == 0
+  })
+}
+
 test "a bad table, file name or option exits with 2" with scenarios {
   (arguments, message) = each(
     ("in.dvi -w table", "table: line 2: expected a font name, a character code and a width"),

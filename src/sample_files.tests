@@ -17,9 +17,10 @@ pub fn dvi(
   fonts: [u8] = [],
   max_depth: Int = 0,
   magnification: Int = 1000,
+  comment: [u8] = [],
 ) -> List<u8> {
   units = concat([number(25_400_000), number(473_628_672), number(magnification)])
-  var file = concat([hex("f7 02"), units, hex("00"), fonts]), last_page = -1
+  var file = concat([hex("f7 02"), units, number(comment.size, 1), comment, fonts]), last_page = -1
   for index, body in pages {
     start = file.size
     counts = number(index + 1) + List.filled(36, u8(0))
@@ -40,7 +41,7 @@ pub fn patched(file: [u8], offset: Int, bytes: [u8]) -> List<u8> {
 }
 
 // Returns the 16 bytes and the name that define a font, with a design size of 10 points.
-pub fn font(font_number: u8, name: Str, size: Int) -> List<u8> {
+pub fn font(font_number: u8, name: [u8], size: Int) -> List<u8> {
   sizes = number(size) + number(655_360)
   concat([[243, font_number], number(0), sizes, [0, u8(name.size)], name])
 }
