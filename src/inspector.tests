@@ -6,12 +6,12 @@ fn with_fonts(pages: [Str], max_depth: Int = 1) -> List<u8> {
   dvi(pages.map(page => hex(page)), fonts, max_depth)
 }
 
-// Returns h, v, hh and vv for each character and rule at 300 dpi. Only "l" (6c) has a width, which
+// Returns h, v, hh and vv for each mark at 300 dpi. Only "l" (6c) has a width, which
 // in font 0 is 182,045 units, or 11.53 pixels.
 fn places(file: [u8]) -> List<Text> {
   var found = List<Text>()
   _ = inspect(file, widths.parse("cmr10 108 0.277779"), 300, (_, finding) => {
-    if finding is :character(at, _, _) | :rule(at, _, _) {
+    if finding is :character(at, _, _) | :rule(at, _, _) | :special(at, _) {
       found.push("{at.h} {at.v} {at.hh} {at.vv}")
     }
   })
@@ -37,6 +37,19 @@ test "the threshold and the widths follow the font's size" {
 
 test "a pop doesn't restore the font" {
   expect places(with_fonts(["ab 8d ac 8e 6c 6c"]))[1] == "364090 0 23 0"
+}
+
+test "defining a font doesn't select it" {
+  smaller = font(0, "cmr10", 655_360)
+  larger = font(1, "cmr10", 1_310_720)
+  expect places(dvi([hex("ab") + larger + hex("6c 6c")], smaller, late_fonts: larger))
+    == ["0 0 0 0", "182045 0 12 0"]
+  expect_damage(dvi([larger + hex("6c")], late_fonts: larger), 81, :no_font_selected)
+}
+
+test "a special is listed where it stands, and doesn't move the position" {
+  expect places(with_fonts(["ab 6c 6c 9f 0a0000 ef 01 6c 6c"]))[2..]
+    == List.filled(2, "364090 655360 24 42")
 }
 
 test "a put doesn't move, and needs no width" {
@@ -66,9 +79,16 @@ test "a page that breaks the format's rules is damaged" {
 }
 
 test "the postamble has to cover the depth and the fonts that the pages use" {
+  expect_damage(with_fonts(["8d 8d 8e 8e 8d 8e"]), 109, :depth_understated(1, 2))
   expect_damage(with_fonts(["8d 8d 8e 8e", ""]), 153, :depth_understated(1, 2))
   expect places(with_fonts(["8d 8d 8e 8e"], max_depth: each(2, 3))).is_empty()
   expect_damage(dvi([font(5, "f", 1)]), 107, :font_not_in_postamble(5))
+}
+
+test "a font has to keep its definition, on a page and in the postamble" {
+  other = font(0, "f", 2)
+  expect_damage(dvi([other], font(0, "f", 1)), 77, :font_redefined(0))
+  expect_damage(dvi([], font(0, "f", 1), late_fonts: other), 78, :font_redefined(0))
 }
 
 test "the stack may be as deep as a postamble can declare, and no deeper" {

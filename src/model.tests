@@ -17,23 +17,36 @@ type Step =
   | move(is_down: Bool, Pick, Length, extra_bytes: Pick)
   | repeat_move(is_down: Bool, is_second: Bool)
   | select_font(Pick)
+  | define_font(Pick)
+  | special(length: Pick, extra_bytes: Pick)
   | push
   | pop
   | nop
 
-const font_sizes: List<Int> = [64, 203, 1000]
-const width_table = "f 0 0.5\nf 1 0.3125\nf 2 -0.125"
-const widths_in_sixteenths: List<Int> = [8, 5, -2]
+// Two fonts share a name, and so a part of the table. Only font 0 is defined before the pages.
+data ModelFont { name: Text, size: Int, widths_in_sixteenths: [Int; 3] }
+
+const fonts: List<ModelFont> = [
+  ModelFont { name: "f", size: 64, widths_in_sixteenths: [8, 5, -2] },
+  ModelFont { name: "f", size: 203, widths_in_sixteenths: [8, 5, -2] },
+  ModelFont { name: "g", size: 1000, widths_in_sixteenths: [1, 0, 20] },
+]
+
+const width_table = "f 0 0.5\nf 1 0.3125\nf 2 -0.125\ng 0 0.0625\ng 1 0\ng 2 1.25"
+
+fn definition(index: Int) -> List<u8> { font(u8(index), fonts[index].name, fonts[index].size) }
 
 data Registers { h: Int = 0, v: Int = 0, hh: Int = 0, spacings: [Int; 4] = [0; 4] }
 
 type Model {
   dpi: Int,
   start: Int,  // the offset of the page's body
+  defined: Set<Int>,
   body: List<u8> = [171],
   font: Int = 0,
   now: Registers = Registers {},
   stack: List<Registers> = [],
+  max_depth: Int = 0,
   lines: List<Text> = [],
 }
 
@@ -62,17 +75,17 @@ fn Model.move(edit self, is_down: Bool, length: Int) {
   }
 
   @now.h += length
-  space = font_sizes[@font] / 6
+  space = fonts[@font].size / 6
   @now.hh = if -4 * space < length < space { @now.hh + @round(length) } else { @round(@now.h) }
 }
 
 fn Model.run(edit self, step: Step) {
   match step {
     :character(code, is_put) => {
-      @list("char", "font={@font} name=f code={code}")
+      @list("char", "font={@font} name={fonts[@font].name} code={code}")
       @body.extend(if is_put { number(133, 1) + number(code, 1) } else { number(code, 1) })
       if is_put { return }
-      width = (font_sizes[@font] * widths_in_sixteenths[code]).floor_div(16)
+      width = (fonts[@font].size * fonts[@font].widths_in_sixteenths[code]).floor_div(16)
       @now.h += width
       @now.hh += @round(width)
     }
@@ -101,12 +114,23 @@ fn Model.run(edit self, step: Step) {
       @move(is_down, @now.spacings[index])
     }
     :select_font(pick) => {
+      if not @defined.has(pick) { @run(:define_font(pick)) }
       @body.push(u8(171 + pick))
       @font = pick
+    }
+    :define_font(pick) => {
+      @body.extend(definition(pick))
+      @defined.add(pick)
+    }
+    :special(length, extra_bytes) => {
+      text = "A".repeat(length)
+      @list("special", "\"{text}\"")
+      @body.extend(concat([number(239 + extra_bytes, 1), number(length, 1 + extra_bytes), text]))
     }
     :push => {
       @body.push(141)
       @stack.push(@now)
+      @max_depth = max(@max_depth, @stack.size)
     }
     :pop => if @stack.pop() is some(saved) {
       @body.push(142)
@@ -116,26 +140,27 @@ fn Model.run(edit self, step: Step) {
   }
 }
 
-test "every character and rule lands where a plain model says" (pages: List<List<Step>>, dpi: Dpi) {
-  var fonts = List<u8>()
-  for index, size in font_sizes { fonts.extend(font(u8(index), "f", size)) }
-
-  var bodies = List<List<u8>>(), expected = List<Text>(), offset = 15 + fonts.size
+test "every mark lands where a plain model says" (pages: List<List<Step>>, dpi: Dpi) {
+  var bodies = List<List<u8>>(), expected = List<Text>(), offset = 15 + definition(0).size
+  var defined = Set.of([0]), max_depth = 0
   for steps in pages {
-    var model = Model { dpi, start: offset + 45 }
+    var model = Model { dpi, start: offset + 45, defined }
     for step in steps { model.run(step) }
     while not model.stack.is_empty() { model.run(:pop) }
     model.run(:character(0, true))
     offset += model.body.size + 46
+    defined = model.defined
+    max_depth = max(max_depth, model.max_depth)
     bodies.push(model.body)
     expected.append(model.lines)
   }
 
-  file = dvi(bodies, fonts, max_depth: 65_535, magnification: magnification)
+  late_fonts = definition(1) + definition(2)
+  file = dvi(bodies, definition(0), max_depth, magnification, late_fonts: late_fonts)
   resolution = Resolution.units(1000 * dpi)
   var listed = List<Text>()
   page_count = inspector.inspect(file, widths.parse(width_table), resolution, (at, finding) => {
-    if finding is :character(_, _, _) | :rule(_, _, _) {
+    if finding is :character(_, _, _) | :rule(_, _, _) | :special(_, _) {
       listed.push(report.line(at, finding, resolution))
     }
   })

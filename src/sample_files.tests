@@ -18,6 +18,7 @@ pub fn dvi(
   max_depth: Int = 0,
   magnification: Int = 1000,
   comment: [u8] = [],
+  late_fonts: [u8] = [],  // those that only the postamble is to define
 ) -> List<u8> {
   units = concat([number(25_400_000), number(473_628_672), number(magnification)])
   var file = concat([hex("f7 02"), units, number(comment.size, 1), comment, fonts]), last_page = -1
@@ -30,7 +31,7 @@ pub fn dvi(
 
   postamble = file.size
   file.extend(concat([hex("f8"), number(last_page), units, number(0), number(0)]))
-  file.extend(concat([number(max_depth, 2), number(pages.size, 2), fonts]))
+  file.extend(concat([number(max_depth, 2), number(pages.size, 2), fonts, late_fonts]))
   file.extend(concat([hex("f9"), number(postamble), hex("02 dfdfdfdf")]))
   file
 }
