@@ -1,5 +1,5 @@
 // Tracks where the next mark lands on a page, in file units and in pixels.
-import ./commands { Distance }
+import ./commands { Distance, Spacing }
 import ./damage { Problem }
 import ./pixels { Pixels, Scale }
 
@@ -64,6 +64,7 @@ pub fn Position.move_right(edit self, distance: Distance, font_size: i32, scale:
     }
   }
 
+  claim if succeeds { has_spacings_after(self, distance, old self) }
   claim drift(self, scale).abs() <= drift(old self, scale).abs() + 1
 
   length = @resolve(distance)
@@ -78,6 +79,7 @@ pub fn Position.move_right(edit self, distance: Distance, font_size: i32, scale:
 pub fn Position.move_down(edit self, distance: Distance) fails Problem {
   claim fails == (not is_in_range(old @v + length_of(distance, old self)))
   claim if succeeds { @v == old @v + length_of(distance, old self) }
+  claim if succeeds { has_spacings_after(self, distance, old self) }
   claim @h == old @h and @hh == old @hh
 
   length = @resolve(distance)
@@ -115,6 +117,16 @@ spec fn length_of(distance: Distance, position: Position) -> i32 {
   match distance {
     :given(length) | :store(_, length) => length
     :reuse(spacing) => position.spacings[Int(spacing)]
+  }
+}
+
+// A move changes a spacing only if it stores that very one.
+spec fn has_spacings_after(position: Position, distance: Distance, before: Position) -> Bool {
+  every spacing: Spacing {
+    length_of(:reuse(spacing), position) == match distance {
+      :store(stored, length) if stored == spacing => length
+      else => length_of(:reuse(spacing), before)
+    }
   }
 }
 

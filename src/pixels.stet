@@ -18,6 +18,10 @@ pub type Scale { pub readonly pixels: i128, pub readonly units: i128 }
 pub fn Scale.new(units: Units, resolution: Resolution) -> Scale {
   require units.are_positive()
 
+  // A unit is numerator / denominator × 10^-7 meters, magnified, and an inch is 0.0254 meters.
+  claim result.pixels * (units.denominator * 10_000_000 * 1000 * 254 * 1000)
+    == result.units * (units.numerator * units.magnification * 10_000 * resolution.units)
+
   Scale {
     pixels: i128(units.numerator) * units.magnification * resolution.units,
     units: i128(units.denominator) * divisor,
