@@ -5,6 +5,7 @@ must not panic
 import cursor { Cursor }
 import ./damage { Damage }
 import ./linking
+import ./opcodes
 
 pub type Command =
   | character(code: i32, Advance)  // set_char, set and put
@@ -68,6 +69,7 @@ pub fn decode(file: [u8], offset: Size) -> (Command, Size) fails Damage {
   claim if succeeds { offset < result.1 <= file.size }
   claim if succeeds { result.1 == offset + linking.command_size(file, offset) }
   claim if succeeds { is_read_from(result.0, file, offset) }
+  claim if succeeds { result.0 == opcodes.command_at(file, offset) }
 
   var input = cursor.new(file[offset..])
   opcode = input.u8() catch _ { fail Damage { offset, problem: :cut_short } }

@@ -48,7 +48,7 @@ pub spec fn pointer(file: [u8], at: Int) -> Int {
   if value < 0x8000_0000 { value } else { value - 0x1_0000_0000 }
 }
 
-spec fn unsigned(file: [u8], at: Int, size: Int) -> Int {
+pub spec fn unsigned(file: [u8], at: Int, size: Int) -> Int {
   one = byte(file, at)
   two = one * 256 + byte(file, at + 1)
   three = two * 256 + byte(file, at + 2)
@@ -60,6 +60,6 @@ spec fn unsigned(file: [u8], at: Int, size: Int) -> Int {
   }
 }
 
-spec fn byte(file: [u8], at: Int) -> Int {
+pub spec fn byte(file: [u8], at: Int) -> Int {
   if 0 <= at < file.size { file[at] } else { 0 }
 }
