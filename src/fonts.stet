@@ -14,17 +14,35 @@ pub type Fonts {
 
 pub fn Fonts.new() -> Fonts { Fonts {} }
 
+pub spec fn Fonts.defined(self) -> SpecMap<i32, Font> { SpecMap.of(@by_number) }
+
+// Returns none if either size is out of range.
+pub fn described_by(definition: FontDefinition) -> Font? {
+  claim (result is not none)
+    == (0 < definition.size < 1 << 27 and 0 < definition.design_size < 1 << 27)
+  claim if result is some(font) {
+    font.number == definition.number
+      and font.checksum == definition.checksum
+      and font.size == definition.size
+      and font.design_size == definition.design_size
+  }
+
+  claim never panics
+  claim terminates
+
+  Font {
+    number: definition.number,
+    name: printable_name(definition.name),
+    checksum: definition.checksum,
+    size: try FontSize.of(definition.size),
+    design_size: try FontSize.of(definition.design_size),
+  }
+}
+
 // A font may be defined again, as the postamble does, but only in the same way.
 pub fn Fonts.define(edit self, definition: FontDefinition) -> Font fails Problem {
   number = definition.number
-  font = Font {
-    number,
-    name: printable_name(definition.name),
-    checksum: definition.checksum,
-    size: FontSize.of(definition.size) else fail Problem.bad_font_size(number),
-    design_size: FontSize.of(definition.design_size) else fail Problem.bad_font_size(number),
-  }
-
+  font = described_by(definition) else fail Problem.bad_font_size(number)
   if @by_number.get_or_insert(number, font) != font { fail Problem.font_redefined(number) }
   _ = @awaited.swap_remove(number)
   font

@@ -6,6 +6,7 @@ import ./linking
 import ./pen { Pen }
 import ./pixels { Pixels, Resolution, Scale }
 import ./structure
+import ./typesetting { Entry, Machine, Mark, Point }
 import ./widths { Widths }
 
 // Something for the report to list.
@@ -64,6 +65,16 @@ type Inspector {
 }
 
 fn Inspector.run(edit self, offset: Size, command: Command, table: Widths) -> Finding? {
+  claim if succeeds {
+    identical(@machine(), (old self).machine().after(command, table, @scale))
+  }
+
+  claim if succeeds {
+    entries(offset, result) == (old self).machine().entries(offset, command, @scale)
+  }
+
+  claim @scale == old @scale
+
   match command {
     :character(code, advance) => return @typeset_character(offset, code, advance, table)
     :rule(rule, advance) => return @typeset_rule(rule, advance)
@@ -132,4 +143,34 @@ fn Inspector.typeset_rule(edit self, rule: Rule, advance: Advance) -> Finding {
 fn Inspector.place(self) -> Place {
   position = @pen.position
   Place { h: position.h, v: position.v, hh: position.hh, vv: @scale.round(position.v) }
+}
+
+// The inspector's state, in the terms that the claims use.
+spec fn Inspector.machine(self) -> Machine {
+  Machine {
+    now: @pen.position.registers(),
+    stack: @pen.stack(),
+    font: @font,
+    fonts: @fonts.defined(),
+    page_number: @page_number,
+  }
+}
+
+// A finding in those terms, if it's a page or something on one.
+spec fn entries(offset: Int, finding: Finding?) -> [Entry] {
+  found = finding else return []
+  mark: Mark = match found {
+    :page(number, page) => :page(number, page)
+    :character(place, font, code) => :character(point(place), font, code)
+    :rule(place, rule, some(size)) => :rule(point(place), rule, size.width, size.height)
+    :rule(place, rule, none) => :invisible_rule(point(place), rule)
+    :special(place, bytes) => :special(point(place), bytes)
+    :preamble(_) | :font(_) | :postamble(_) | :trailer(_) => return []
+  }
+
+  [Entry { offset, mark }]
+}
+
+spec fn point(place: Place) -> Point {
+  Point { h: place.h, v: place.v, hh: place.hh, vv: place.vv }
 }

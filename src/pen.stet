@@ -2,6 +2,7 @@
 import ./commands { Distance, Spacing }
 import ./damage { Problem }
 import ./pixels { Pixels, Scale }
+import ./typesetting { Registers }
 
 // Everything that a push saves. A page starts with all of it at zero.
 pub type Position {
@@ -9,6 +10,18 @@ pub type Position {
   pub readonly v: i32 = 0,      // file units down
   pub readonly hh: Pixels = 0,  // pixels to the right, which isn't always h rounded
   spacings: [i32; 4] = [0; 4],  // w, x, y and z
+}
+
+pub spec fn Position.registers(self) -> Registers {
+  Registers {
+    h: @h,
+    v: @v,
+    hh: @hh,
+    w: @spacings[0],
+    x: @spacings[1],
+    y: @spacings[2],
+    z: @spacings[3],
+  }
 }
 
 // A move is large if it's a thin space or more to the right, or four or more to the left. Those are
@@ -136,6 +149,8 @@ pub type Pen { pub position: Position = Position {}, saved: List<Position> = [] 
 pub fn Pen.new() -> Pen { Pen {} }
 
 pub fn Pen.depth(self) -> Size { @saved.size }
+
+pub spec fn Pen.stack(self) -> [Registers] { @saved.map(position => position.registers()) }
 
 pub fn Pen.push(edit self) {
   claim @saved == old @saved + [old @position] and @position == old @position

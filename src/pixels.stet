@@ -35,6 +35,8 @@ pub fn Scale.round(self, length: i32) -> Pixels {
     (result * @units > length * @pixels) == (length > 0)
   }
 
+  claim result == @nearest(length)
+
   (@pixels * length).div_round(@units, :half_up) else never
 }
 
@@ -42,6 +44,21 @@ pub fn Scale.round(self, length: i32) -> Pixels {
 pub fn Scale.round_up(self, length: i32) -> Pixels {
   claim (result - 1) * @units < length * @pixels <= result * @units
   claim if length > 0 { result > 0 }
+  claim result == @covering(length)
 
   (@pixels * length).div_round(@units, :ceiling) else never
+}
+
+// The same two roundings for claims to use, on a length of any size.
+pub spec fn Scale.nearest(self, length: Int) -> Int {
+  opaque
+
+  magnitude = (2 * length.abs() * @pixels + @units) / (2 * @units)
+  if length < 0 { -magnitude } else { magnitude }
+}
+
+pub spec fn Scale.covering(self, length: Int) -> Int {
+  opaque
+
+  Int(length * @pixels).ceil_div(Int(@units))
 }

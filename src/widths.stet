@@ -86,7 +86,7 @@ pub fn in_file_units(width: Width, size: FontSize) -> i32 {
 
 // TeX's own way, which multiplies by one byte of the width at a time to stay within 32 bits.
 // `alpha` starts at 16, and doubles each time that the size is halved.
-spec fn as_tex_scales(width: Int, size: Int, alpha: Int) -> Int {
+pub spec fn as_tex_scales(width: Int, size: Int, alpha: Int) -> Int {
   decreases max(size, 0)
 
   if size >= 1 << 23 { return as_tex_scales(width, size / 2, alpha * 2) }

@@ -1,0 +1,119 @@
+// What a file's commands put on its pages. This is written from the format's definition and the
+// README's "Pixels", for the claims to use. Damage only cuts a listing short, so what follows it
+// here means nothing.
+import ./commands { Command, Distance, Page, Rule }
+import ./fonts { Font }
+import ./pixels { Scale }
+import ./widths { Widths }
+
+// All that a push saves.
+pub spec data Registers { h: Int, v: Int, hh: Int, w: Int, x: Int, y: Int, z: Int }
+
+pub spec data Machine {
+  now: Registers,
+  stack: List<Registers>,
+  font: Font?,
+  fonts: SpecMap<i32, Font>,
+  page_number: Int,
+}
+
+pub spec data Point { h: Int, v: Int, hh: Int, vv: Int }
+
+pub spec type Mark =
+  | page(number: Int, Page)
+  | character(Point, Font, code: i32)
+  | rule(Point, Rule, pixel_width: Int, pixel_height: Int)
+  | invisible_rule(Point, Rule)
+  | special(Point, [u8])
+
+pub spec data Entry { offset: Int, mark: Mark }
+
+// What one command lists. A mark lands where the position is before the command moves it.
+pub spec fn Machine.entries(self, offset: Int, command: Command, scale: Scale) -> [Entry] {
+  opaque
+
+  here = Point { h: @now.h, v: @now.v, hh: @now.hh, vv: scale.nearest(@now.v) }
+  mark: Mark = match command {
+    :begin_page(page) => :page(@page_number + 1, page)
+    :character(code, _) if @font is some(font) => :character(here, font, code)
+    :rule(rule, _) if rule.width > 0 and rule.height > 0 =>
+      :rule(here, rule, scale.covering(rule.width), scale.covering(rule.height))
+    :rule(rule, _) => :invisible_rule(here, rule)
+    :special(bytes) => :special(here, bytes)
+    else => return []
+  }
+
+  [Entry { offset, mark }]
+}
+
+// The state after one command.
+pub spec fn Machine.after(self, command: Command, table: Widths, scale: Scale) -> Machine {
+  opaque
+
+  var next = self
+  match command {
+    :character(code, :set) => if @font is some(font)
+        and table.get(font.name, code) is some(fraction) {
+      width = widths.as_tex_scales(fraction, font.size, 16)
+      next.now.h += width
+      next.now.hh += scale.nearest(width)
+    }
+    :rule(rule, :set) => {
+      next.now.h += rule.width
+      next.now.hh += scale.covering(rule.width)
+    }
+    :right(distance) => {
+      length = @now.length_of(distance)
+      thin_space = if @font is some(font) { font.size / 6 } else { 0 }
+      next.now = @now.storing(distance)
+      next.now.h += length
+      next.now.hh = if -4 * thin_space < length < thin_space {
+        @now.hh + scale.nearest(length)
+      } else {
+        scale.nearest(@now.h + length)
+      }
+    }
+    :down(distance) => {
+      next.now = @now.storing(distance)
+      next.now.v += @now.length_of(distance)
+    }
+    :push => next.stack = @stack + [@now]
+    :pop => if @stack.last() is some(saved) {
+      next.now = saved
+      next.stack = @stack[..@stack.size - 1]
+    }
+    :select_font(number) => next.font = @fonts.get(number)
+    :define_font(definition) => if not @fonts.has(definition.number)
+        and fonts.described_by(definition) is some(font) {
+      next.fonts = @fonts.with_entry(definition.number, font)
+    }
+    :begin_page(_) => {
+      next = Machine { ..self, now: origin(), stack: [], font: none, page_number: @page_number + 1 }
+    }
+    else => {}
+  }
+
+  next
+}
+
+spec fn origin() -> Registers { Registers { h: 0, v: 0, hh: 0, w: 0, x: 0, y: 0, z: 0 } }
+
+spec fn Registers.length_of(self, distance: Distance) -> Int {
+  match distance {
+    :given(length) | :store(_, length) => length
+    :reuse(:w) => @w
+    :reuse(:x) => @x
+    :reuse(:y) => @y
+    :reuse(:z) => @z
+  }
+}
+
+spec fn Registers.storing(self, distance: Distance) -> Registers {
+  match distance {
+    :store(:w, length) => Registers { ..self, w: length }
+    :store(:x, length) => Registers { ..self, x: length }
+    :store(:y, length) => Registers { ..self, y: length }
+    :store(:z, length) => Registers { ..self, z: length }
+    :given(_) | :reuse(_) => self
+  }
+}
