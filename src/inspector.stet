@@ -3,9 +3,11 @@ import ./commands { Advance, Command, Page, Postamble, Preamble, Rule, Trailer }
 import ./damage { Damage, Problem }
 import ./fonts { Font, Fonts }
 import ./linking
+import ./opcodes
 import ./pen { Pen }
 import ./pixels { Pixels, Resolution, Scale }
 import ./structure
+import ./transcript { Transcript }
 import ./typesetting { Entry, Machine, Mark, Point }
 import ./widths { Widths }
 
@@ -44,14 +46,40 @@ pub fn inspect<E>(
 ) -> Int fails E | Damage | MissingWidth {
   claim if succeeds { linking.is_linked(file) }
 
-  (preamble, _) = structure.read_preamble(file)
-  var inspector = Inspector { scale: Scale(preamble.units, resolution) }
-  structure.walk(file, (offset, command) => {
-    finding = inspector.run(offset, command, table) catch Problem(problem) {
-      fail Damage { offset, problem }
-    }
+  var transcript = Transcript()
+  list_findings(file, table, resolution, edit transcript, list)
+}
 
-    if finding is some(found) { list(offset, found) }
+fn list_findings<E>(
+  file: [u8],
+  table: Widths,
+  resolution: Resolution,
+  edit transcript: Transcript,
+  list: fn(Size, Finding) fails E,
+) -> Int fails E | Damage | MissingWidth {
+  proved require transcript.entries.is_empty()
+  claim if succeeds { linking.is_linked(file) }
+
+  // All that's listed is right and in order, even if damage is found later, and nothing is left
+  // out.
+  claim transcript.entries.is_prefix_of(typesetting.listing(file, table, resolution))
+  claim if succeeds {
+    transcript.entries == typesetting.listing(file, table, resolution)
+  }
+
+  var inspector = Inspector(file, resolution)
+  spec whole = typesetting.listing(file, table, resolution)
+  prove whole == inspector.yet_to_list(file, 0, table)
+  spec var next = 0
+  structure.walk(file, (offset, command) => {
+    invariant transcript.entries + inspector.yet_to_list(file, next, table) == whole
+
+    prove offset == next
+    prove offset < file.size and command == opcodes.command_at(file, offset)
+    spec next = opcodes.next_command(file, offset)
+    if inspector.step(file, offset, command, table) is some(finding) {
+      transcript.pass_on(offset, finding, list)
+    }
   })
 }
 
@@ -64,13 +92,45 @@ type Inspector {
   max_depth: u16 = 0,  // The postamble has 16 bits for this.
 }
 
+fn Inspector.new(file: [u8], resolution: Resolution) -> Inspector fails Damage {
+  claim if succeeds {
+    every table: Widths {
+      result.yet_to_list(file, 0, table) == typesetting.listing(file, table, resolution)
+    }
+  }
+
+  (preamble, _) = structure.read_preamble(file)
+  Inspector { scale: Scale(preamble.units, resolution) }
+}
+
+fn Inspector.step(
+  edit self,
+  file: [u8],
+  offset: Size,
+  command: Command,
+  table: Widths,
+) -> Finding? {
+  claim if succeeds and offset < file.size and command == opcodes.command_at(file, offset) {
+    pending = (old self).yet_to_list(file, offset, table)
+    later = @yet_to_list(file, opcodes.next_command(file, offset), table)
+    if result is some(finding) {
+      pending == [Entry { offset, mark: finding.as_mark() }] + later
+    } else {
+      pending == later
+    }
+  }
+
+  @run(offset, command, table) catch Problem(problem) { fail Damage { offset, problem } }
+}
+
 fn Inspector.run(edit self, offset: Size, command: Command, table: Widths) -> Finding? {
   claim if succeeds {
     identical(@machine(), (old self).machine().after(command, table, @scale))
   }
 
   claim if succeeds {
-    entries(offset, result) == (old self).machine().entries(offset, command, @scale)
+    mark = (old self).machine().mark(command, @scale)
+    if result is some(finding) { mark == finding.as_mark() } else { mark is none }
   }
 
   claim @scale == old @scale
@@ -147,6 +207,8 @@ fn Inspector.place(self) -> Place {
 
 // The inspector's state, in the terms that the claims use.
 spec fn Inspector.machine(self) -> Machine {
+  opaque
+
   Machine {
     now: @pen.position.registers(),
     stack: @pen.stack(),
@@ -156,19 +218,27 @@ spec fn Inspector.machine(self) -> Machine {
   }
 }
 
-// A finding in those terms, if it's a page or something on one.
-spec fn entries(offset: Int, finding: Finding?) -> [Entry] {
-  found = finding else return []
-  mark: Mark = match found {
+spec fn Inspector.yet_to_list(self, file: [u8], at: Int, table: Widths) -> [Entry] {
+  opaque
+
+  claim if at == file.size { result.is_empty() }
+
+  @machine().listing_from(file, at, table, @scale)
+}
+
+// A finding in those terms.
+pub spec fn Finding.as_mark(self) -> Mark {
+  match self {
+    :preamble(preamble) => :preamble(preamble)
+    :font(font) => :font(font)
     :page(number, page) => :page(number, page)
     :character(place, font, code) => :character(point(place), font, code)
     :rule(place, rule, some(size)) => :rule(point(place), rule, size.width, size.height)
     :rule(place, rule, none) => :invisible_rule(point(place), rule)
     :special(place, bytes) => :special(point(place), bytes)
-    :preamble(_) | :font(_) | :postamble(_) | :trailer(_) => return []
+    :postamble(postamble) => :postamble(postamble)
+    :trailer(trailer) => :trailer(trailer)
   }
-
-  [Entry { offset, mark }]
 }
 
 spec fn point(place: Place) -> Point {

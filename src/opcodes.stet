@@ -40,6 +40,11 @@ pub spec fn command_at(file: [u8], at: Int) -> Command {
   }
 }
 
+// Where the command after the one at `at` starts. Only padding follows the trailer.
+pub spec fn next_command(file: [u8], at: Int) -> Int {
+  if byte(file, at) == 249 { file.size } else { at + linking.command_size(file, at) }
+}
+
 pub spec fn rule_at(file: [u8], at: Int) -> Rule {
   Rule { height: signed(file, at, 4), width: signed(file, at + 4, 4) }
 }

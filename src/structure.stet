@@ -10,6 +10,7 @@
 import ./commands { Command, Postamble, Preamble, Trailer, Units }
 import ./damage { Damage, Pointer, Section, no_page }
 import ./linking { is_linked, is_linked_from }
+import ./opcodes
 
 const version = 2
 const padding_byte = 223
@@ -20,6 +21,16 @@ const page_count_modulus = 65_536
 
 // Returns the preamble, and the offset of the command after it.
 pub fn read_preamble(file: [u8]) -> (Preamble, Size) fails Damage {
+  claim if succeeds {
+    result.0.units.are_positive() and result.0.units == opcodes.units_at(file, 2)
+  }
+
+  claim if succeeds {
+    opcodes.command_at(file, 0) is :preamble(written) and result.0 == written
+  }
+
+  claim if succeeds { file[0] == 247 and result.1 == linking.command_size(file, 0) }
+
   if file.first() != commands.preamble_opcode { fail Damage { offset: 0, problem: :no_preamble } }
   (:preamble(preamble), next) = commands.decode(file, 0) else never
   check_version(0, preamble.version)

@@ -1,9 +1,10 @@
 // What a file's commands put on its pages. This is written from the format's definition and the
 // README's "Pixels", for the claims to use. Damage only cuts a listing short, so what follows it
 // here means nothing.
-import ./commands { Command, Distance, Page, Rule }
+import ./commands { Command, Distance, Page, Postamble, Preamble, Rule, Trailer }
 import ./fonts { Font }
-import ./pixels { Scale }
+import ./opcodes
+import ./pixels { Resolution, Scale }
 import ./widths { Widths }
 
 // All that a push saves.
@@ -20,30 +21,76 @@ pub spec data Machine {
 pub spec data Point { h: Int, v: Int, hh: Int, vv: Int }
 
 pub spec type Mark =
+  | preamble(Preamble)
+  | font(Font)
   | page(number: Int, Page)
   | character(Point, Font, code: i32)
   | rule(Point, Rule, pixel_width: Int, pixel_height: Int)
   | invisible_rule(Point, Rule)
   | special(Point, [u8])
+  | postamble(Postamble)
+  | trailer(Trailer)
 
 pub spec data Entry { offset: Int, mark: Mark }
 
+// All that the report lists, in order, found by stepping through the bytes from the first.
+pub spec fn listing(file: [u8], table: Widths, resolution: Resolution) -> [Entry] {
+  opaque
+
+  scale = scale_of(file, resolution) else return []
+  start().listing_from(file, 0, table, scale)
+}
+
+// The scale that the preamble's units give.
+pub spec fn scale_of(file: [u8], resolution: Resolution) -> Scale? {
+  opaque
+
+  units = opcodes.units_at(file, 2)
+  if units.are_positive() { Scale(units, resolution) } else { none }
+}
+
+pub spec fn start() -> Machine {
+  Machine { now: origin(), stack: [], font: none, fonts: SpecMap(), page_number: 0 }
+}
+
+pub spec fn Machine.listing_from(
+  self,
+  file: [u8],
+  at: Int,
+  table: Widths,
+  scale: Scale,
+) -> [Entry] {
+  decreases max(file.size - at, 0)
+
+  if at < 0 or at >= file.size { return [] }
+  command = opcodes.command_at(file, at)
+  next = opcodes.next_command(file, at)
+  @entries(command, at, scale)
+    + @after(command, table, scale).listing_from(file, next, table, scale)
+}
+
+pub spec fn Machine.entries(self, command: Command, offset: Int, scale: Scale) -> [Entry] {
+  if @mark(command, scale) is some(mark) { [Entry { offset, mark }] } else { [] }
+}
+
 // What one command lists. A mark lands where the position is before the command moves it.
-pub spec fn Machine.entries(self, offset: Int, command: Command, scale: Scale) -> [Entry] {
+pub spec fn Machine.mark(self, command: Command, scale: Scale) -> Mark? {
   opaque
 
   here = Point { h: @now.h, v: @now.v, hh: @now.hh, vv: scale.nearest(@now.v) }
-  mark: Mark = match command {
+  match command {
+    :preamble(preamble) => :preamble(preamble)
+    :define_font(definition) if fonts.described_by(definition) is some(font) => :font(font)
     :begin_page(page) => :page(@page_number + 1, page)
     :character(code, _) if @font is some(font) => :character(here, font, code)
     :rule(rule, _) if rule.width > 0 and rule.height > 0 =>
       :rule(here, rule, scale.covering(rule.width), scale.covering(rule.height))
     :rule(rule, _) => :invisible_rule(here, rule)
     :special(bytes) => :special(here, bytes)
-    else => return []
+    :postamble(postamble) => :postamble(postamble)
+    :trailer(trailer) => :trailer(trailer)
+    else => none
   }
-
-  [Entry { offset, mark }]
 }
 
 // The state after one command.
