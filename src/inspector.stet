@@ -59,6 +59,9 @@ fn list_findings<E>(
 ) -> Int fails E | Damage | MissingWidth {
   proved require transcript.entries.is_empty()
   claim if succeeds { linking.is_linked(file) }
+  claim if fails Damage { problem: :wrong_pointer(_, _, _), .. } { not linking.is_linked(file) }
+  claim if fails Damage(damage) { 0 <= damage.offset <= file.size }
+  claim if fails MissingWidth(missing) { table.get(missing.font_name, missing.code) is none }
 
   // All that's listed is right and in order, even if damage is found later, and nothing is left
   // out.
@@ -120,6 +123,8 @@ fn Inspector.step(
     }
   }
 
+  claim terminates
+
   @run(offset, command, table) catch Problem(problem) { fail Damage { offset, problem } }
 }
 
@@ -131,6 +136,17 @@ fn Inspector.run(edit self, offset: Size, command: Command, table: Widths) -> Fi
   claim if succeeds {
     mark = (old self).machine().mark(command, @scale)
     if result is some(finding) { mark == finding.as_mark() } else { mark is none }
+  }
+
+  claim if command is not :postamble(_) | :trailer(_) {
+    succeeds == (old self).machine().can_run(command, table, @scale)
+  }
+
+  claim (fails MissingWidth { .. }) == (old self).machine().lacks_width(command, table)
+  claim if fails MissingWidth(missing) {
+    old @font is some(font)
+      and command is :character(code, _)
+      and missing == MissingWidth { offset, font_name: font.name, code }
   }
 
   claim @scale == old @scale

@@ -143,6 +143,29 @@ pub spec fn Machine.after(self, command: Command, table: Widths, scale: Scale) -
   next
 }
 
+// Whether a command on a page is sound, and the table has any width that it needs.
+pub spec fn Machine.can_run(self, command: Command, table: Widths, scale: Scale) -> Bool {
+  next = @after(command, table, scale)
+  match command {
+    :character(_, _) => @font is not none and not @lacks_width(command, table) and fits(next.now.h)
+    :rule(_, _) | :right(_) => fits(next.now.h)
+    :down(_) => fits(next.now.v)
+    :push => next.stack.size <= 65_535
+    :pop => not @stack.is_empty()
+    :end_page => @stack.is_empty()
+    :select_font(number) => @fonts.has(number)
+    :define_font(definition) =>
+      fonts.described_by(definition) is some(font) and next.fonts.get(definition.number) == font
+    else => true
+  }
+}
+
+pub spec fn Machine.lacks_width(self, command: Command, table: Widths) -> Bool {
+  command is :character(code, :set) and @font is some(font) and table.get(font.name, code) is none
+}
+
+spec fn fits(coordinate: Int) -> Bool { -(1 << 31) <= coordinate < 1 << 31 }
+
 spec fn origin() -> Registers { Registers { h: 0, v: 0, hh: 0, w: 0, x: 0, y: 0, z: 0 } }
 
 spec fn Registers.length_of(self, distance: Distance) -> Int {
