@@ -187,3 +187,43 @@ spec fn Registers.storing(self, distance: Distance) -> Registers {
     :given(_) | :reuse(_) => self
   }
 }
+
+// A pop goes back to just where its push was, whatever the page does between the two.
+pub proof fn pop_undoes_push(machine: Machine, between: [Command], table: Widths, scale: Scale) {
+  require stays_inside_push(between) and depth_after(between) == 0
+
+  spec pushed = machine.after(:push, table, scale)
+  spec popped = pushed.after_all(between, table, scale).after(:pop, table, scale)
+  claim popped.now == machine.now and popped.stack == machine.stack
+
+  keeps_stack(pushed, between, table, scale)
+}
+
+proof fn keeps_stack(machine: Machine, commands: [Command], table: Widths, scale: Scale) {
+  require stays_inside_push(commands)
+
+  spec stack = machine.after_all(commands, table, scale).stack
+  claim stack.size == machine.stack.size + depth_after(commands)
+    and machine.stack.is_prefix_of(stack)
+
+  if commands.size > 0 {
+    keeps_stack(machine, commands[..commands.size - 1], table, scale)
+  }
+}
+
+spec fn Machine.after_all(self, commands: [Command], table: Widths, scale: Scale) -> Machine {
+  last = commands.last() else return self
+  @after_all(commands[..commands.size - 1], table, scale).after(last, table, scale)
+}
+
+// The commands stay on one page, and pop only what they have pushed.
+spec fn stays_inside_push(commands: [Command]) -> Bool {
+  last = commands.last() else return true
+  stays_inside_push(commands[..commands.size - 1])
+    and last is not :begin_page(_)
+    and depth_after(commands) >= 0
+}
+
+spec fn depth_after(commands: [Command]) -> Int {
+  commands.count(command => command is :push) - commands.count(command => command is :pop)
+}
