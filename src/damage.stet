@@ -1,4 +1,5 @@
 // The ways in which a DVI file can be wrong, and how each is explained to the user.
+import ./ascii
 
 // `offset` is where the command at fault starts, counted in bytes from 0.
 pub data Damage { offset: Int, problem: Problem }
@@ -42,7 +43,11 @@ pub table Pointer | owner: Str      | target: Str {
 pub const no_page = -1
 
 Damage is Shown {
-  fn text(self) -> Text { "damaged at byte {@offset}: {explain(@problem)}" }
+  fn text(self) -> Text {
+    claim ascii.is_plain(result.bytes)
+
+    "damaged at byte {@offset}: {explain(@problem)}"
+  }
 }
 
 fn explain(problem: Problem) -> Text {

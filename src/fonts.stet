@@ -1,11 +1,19 @@
 // The fonts that a file has defined so far.
 import codec
+import ./ascii
 import ./commands { FontDefinition }
 import ./damage { Problem }
 import ./widths { FontSize }
 
 // `name` is in the form that the report prints and the width table uses.
-pub data Font { number: i32, name: Text, checksum: u32, size: FontSize, design_size: FontSize }
+pub type Font {
+  pub readonly number: i32,
+  pub readonly name: Text,
+  pub readonly checksum: u32,
+  pub readonly size: FontSize,
+  pub readonly design_size: FontSize,
+}
+  claim ascii.is_plain(@name.bytes)
 
 pub type Fonts {
   by_number: Map<i32, Font> = Map(),
@@ -61,6 +69,8 @@ pub fn Fonts.end_postamble(self) fails Problem {
 // Makes any name one word of printable ASCII that a width table can hold. No two names get the
 // same.
 fn printable_name(name: [u8]) -> Text {
+  claim ascii.is_plain(result.bytes)
+
   if name.is_empty() { return `""` }
   codec.escape_bytes(name).replace(" ", `\x20`).replace("#", `\x23`)
 }

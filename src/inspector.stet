@@ -123,6 +123,10 @@ fn Inspector.step(
     }
   }
 
+  claim if fails Damage(damage) {
+    damage.offset == offset and damage.problem is not :wrong_pointer(_, _, _)
+  }
+
   claim terminates
 
   @run(offset, command, table) catch Problem(problem) { fail Damage { offset, problem } }

@@ -1,13 +1,16 @@
 // The report's layout. Each line has a command's byte offset, what it is, and then named values.
 import codec
+import ./ascii
 import ./commands { Units }
 import ./inspector { Finding, Place }
 import ./pixels { Resolution }
 
 pub fn line(offset: Size, finding: Finding, resolution: Resolution) -> Text {
+  claim ascii.is_plain_line(result.bytes)
+
   description = match finding {
     :preamble(preamble) => "preamble version={preamble.version} {units_text(preamble.units)}"
-      + " dpi={resolution.text().without_trailing_zeros()} comment={quoted(preamble.comment)}"
+      + " dpi={dpi_text(resolution)} comment={quoted(preamble.comment)}"
     :font(font) => "font {font.number} name={font.name} size={font.size} design={font.design_size}"
       + " checksum={font.checksum}"
     :page(number, page) =>
@@ -29,11 +32,21 @@ pub fn line(offset: Size, finding: Finding, resolution: Resolution) -> Text {
 
 // Only the report of a sound file ends with this line.
 pub fn verdict(page_count: Int) -> Text {
+  claim ascii.is_plain_line(result.bytes)
+
   noun = if page_count == 1 { "page" } else { "pages" }
   "ok: {page_count} {noun}, and every backpointer matches\n"
 }
 
+fn dpi_text(resolution: Resolution) -> Text {
+  claim ascii.is_plain(result.bytes)
+
+  resolution.text().without_trailing_zeros()
+}
+
 fn units_text(units: Units) -> Text {
+  claim ascii.is_plain(result.bytes)
+
   "units={units.numerator}/{units.denominator} magnification={units.magnification}"
 }
 
@@ -50,4 +63,8 @@ fn as_ascii(code: i32) -> Text {
   if u8.of(code) is some(byte) and byte is '!'..='~' { " ({Char(byte)})" } else { "" }
 }
 
-fn quoted(bytes: [u8]) -> Text { "\"{codec.escape_bytes(bytes)}\"" }
+fn quoted(bytes: [u8]) -> Text {
+  claim ascii.is_plain(result.bytes)
+
+  "\"{codec.escape_bytes(bytes)}\""
+}

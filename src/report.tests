@@ -1,4 +1,4 @@
-import ./commands { Page, Preamble, Rule }
+import ./commands { FontDefinition, Page, Preamble, Rule }
 import ./fonts { Font }
 import ./inspector { PixelSize }
 
@@ -7,7 +7,8 @@ const place = Place { h: 1, v: -2, hh: 3, vv: -4 }
 const units = Units { numerator: 5, denominator: 6, magnification: 7 }
 
 fn roman() -> Font {
-  Font { number: 8, name: "cmr10", checksum: 9, size: 10, design_size: 11 }
+  definition = FontDefinition { number: 8, name: "cmr10", checksum: 9, size: 10, design_size: 11 }
+  fonts.described_by(definition) else panic("its sizes are in range")
 }
 
 fn printed(finding: Finding) -> Text { line(99, finding, 300) }
