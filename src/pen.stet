@@ -45,6 +45,8 @@ pub fn Position.pass_character(edit self, width: i32, scale: Scale) fails Proble
 
   claim (drift(self, scale) - drift(old self, scale)).abs() <= 1
 
+  // Without this, the claim on drift takes a long search.
+  proof pixels.rounds_apart(scale, @h, width)
   @advance(width, scale.round(width))
 }
 
@@ -85,6 +87,8 @@ pub fn Position.move_right(edit self, distance: Distance, font_size: i32, scale:
     @h = add_length(@h, length)
     @hh = scale.round(@h)
   } else {
+    // Without this, the claim on drift takes a long search.
+    proof pixels.rounds_apart(scale, @h, length)
     @advance(length, scale.round(length))
   }
 }

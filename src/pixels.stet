@@ -62,3 +62,18 @@ pub spec fn Scale.covering(self, length: Int) -> Int {
 
   Int(length * @pixels).ceil_div(Int(@units))
 }
+
+// Rounding two lengths apart comes within a pixel of rounding their sum.
+pub proof fn rounds_apart(scale: Scale, first: Int, second: Int) {
+  claim (scale.nearest(first) + scale.nearest(second) - scale.nearest(first + second)).abs() <= 1
+
+  spec error = scale.nearest(first) + scale.nearest(second) - scale.nearest(first + second)
+  is_within_half(scale, first)
+  is_within_half(scale, second)
+  is_within_half(scale, first + second)
+  prove -3 * scale.units <= 2 * error * scale.units <= 3 * scale.units
+}
+
+proof fn is_within_half(scale: Scale, length: Int) {
+  claim 2 * (scale.nearest(length) * scale.units - length * scale.pixels).abs() <= scale.units
+}
