@@ -72,7 +72,6 @@ fn list_findings<E>(
 
   var inspector = Inspector(file, resolution)
   spec whole = typesetting.listing(file, table, resolution)
-  prove whole == inspector.yet_to_list(file, 0, table)
   spec var next = 0
   structure.walk(file, (offset, command) => {
     invariant transcript.entries + inspector.yet_to_list(file, next, table) == whole

@@ -68,9 +68,11 @@ pub proof fn rounds_apart(scale: Scale, first: Int, second: Int) {
   claim (scale.nearest(first) + scale.nearest(second) - scale.nearest(first + second)).abs() <= 1
 
   spec error = scale.nearest(first) + scale.nearest(second) - scale.nearest(first + second)
+
+  // Each rounding is out by at most half a pixel, and the error is a whole number.
   is_within_half(scale, first)
   is_within_half(scale, second)
-  is_within_half(scale, first + second)
+  is_within_half(scale, first + second)  // the third rounding
   prove -3 * scale.units <= 2 * error * scale.units <= 3 * scale.units
 }
 
