@@ -8,7 +8,7 @@ import ./pen { Pen }
 import ./pixels { Pixels, Resolution, Scale }
 import ./structure
 import ./transcript { Transcript }
-import ./typesetting { Entry, Machine, Mark, Point }
+import ./typesetting { Entry, Machine, Item, Point }
 import ./widths { Widths }
 
 // Something for the report to list.
@@ -50,6 +50,7 @@ pub fn inspect<E>(
   list_findings(file, table, resolution, edit transcript, list)
 }
 
+// This is `inspect` with a transcript, so that its claims can say what has been listed.
 fn list_findings<E>(
   file: [u8],
   table: Widths,
@@ -72,7 +73,7 @@ fn list_findings<E>(
 
   var inspector = Inspector(file, resolution)
   spec whole = typesetting.listing(file, table, resolution)
-  spec var next = 0
+  spec var next = 0  // where the walk's next command starts
   structure.walk(file, (offset, command) => {
     invariant transcript.entries + inspector.yet_to_list(file, next, table) == whole
 
@@ -105,6 +106,7 @@ fn Inspector.new(file: [u8], resolution: Resolution) -> Inspector fails Damage {
   Inspector { scale: Scale(preamble.units, resolution) }
 }
 
+// Runs the command at `offset`, and places any damage there. Only the claims read `file`.
 fn Inspector.step(
   edit self,
   file: [u8],
@@ -116,7 +118,7 @@ fn Inspector.step(
     pending = (old self).yet_to_list(file, offset, table)
     later = @yet_to_list(file, opcodes.next_command(file, offset), table)
     if result is some(finding) {
-      pending == [Entry { offset, mark: finding.as_mark() }] + later
+      pending == [Entry { offset, item: finding.as_item() }] + later
     } else {
       pending == later
     }
@@ -137,8 +139,8 @@ fn Inspector.run(edit self, offset: Size, command: Command, table: Widths) -> Fi
   }
 
   claim if succeeds {
-    mark = (old self).machine().mark(command, @scale)
-    if result is some(finding) { mark == finding.as_mark() } else { mark is none }
+    item = (old self).machine().item(command, @scale)
+    if result is some(finding) { item == finding.as_item() } else { item is none }
   }
 
   claim if command is not :postamble(_) | :trailer(_) {
@@ -237,6 +239,7 @@ spec fn Inspector.machine(self) -> Machine {
   }
 }
 
+// What the commands from `at` on would list, starting in this state.
 spec fn Inspector.yet_to_list(self, file: [u8], at: Int, table: Widths) -> [Entry] {
   opaque
 
@@ -246,7 +249,7 @@ spec fn Inspector.yet_to_list(self, file: [u8], at: Int, table: Widths) -> [Entr
 }
 
 // A finding in those terms.
-pub spec fn Finding.as_mark(self) -> Mark {
+pub spec fn Finding.as_item(self) -> Item {
   match self {
     :preamble(preamble) => :preamble(preamble)
     :font(font) => :font(font)

@@ -13,8 +13,8 @@ pub fn Transcript.pass_on<E>(
   finding: Finding,
   list: fn(Size, Finding) fails E,
 ) fails E {
-  claim @entries == old @entries + [Entry { offset, mark: finding.as_mark() }]
+  claim @entries == old @entries + [Entry { offset, item: finding.as_item() }]
 
-  @entries = proof_only(@entries + [Entry { offset, mark: finding.as_mark() }])
+  @entries = proof_only(@entries + [Entry { offset, item: finding.as_item() }])
   list(offset, finding)
 }

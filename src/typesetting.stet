@@ -10,6 +10,7 @@ import ./widths { Widths }
 // All that a push saves.
 pub spec data Registers { h: Int, v: Int, hh: Int, w: Int, x: Int, y: Int, z: Int }
 
+// The state between two commands. `font` is the one that's selected, and `fonts` those defined.
 pub spec data Machine {
   now: Registers,
   stack: List<Registers>,
@@ -20,7 +21,8 @@ pub spec data Machine {
 
 pub spec data Point { h: Int, v: Int, hh: Int, vv: Int }
 
-pub spec type Mark =
+// What one line of the report is about.
+pub spec type Item =
   | preamble(Preamble)
   | font(Font)
   | page(number: Int, Page)
@@ -31,7 +33,7 @@ pub spec type Mark =
   | postamble(Postamble)
   | trailer(Trailer)
 
-pub spec data Entry { offset: Int, mark: Mark }
+pub spec data Entry { offset: Int, item: Item }
 
 // All that the report lists, in order, found by stepping through the bytes from the first.
 pub spec fn listing(file: [u8], table: Widths, resolution: Resolution) -> [Entry] {
@@ -70,11 +72,11 @@ pub spec fn Machine.listing_from(
 }
 
 pub spec fn Machine.entries(self, command: Command, offset: Int, scale: Scale) -> [Entry] {
-  if @mark(command, scale) is some(mark) { [Entry { offset, mark }] } else { [] }
+  if @item(command, scale) is some(item) { [Entry { offset, item }] } else { [] }
 }
 
 // What one command lists. A mark lands where the position is before the command moves it.
-pub spec fn Machine.mark(self, command: Command, scale: Scale) -> Mark? {
+pub spec fn Machine.item(self, command: Command, scale: Scale) -> Item? {
   opaque
 
   here = Point { h: @now.h, v: @now.v, hh: @now.hh, vv: scale.nearest(@now.v) }
@@ -143,7 +145,8 @@ pub spec fn Machine.after(self, command: Command, table: Widths, scale: Scale) -
   next
 }
 
-// Whether a command on a page is sound, and the table has any width that it needs.
+// Whether a command is sound in this state, and the table has any width that it needs. This leaves
+// out the checks on the file's frame and on the postamble.
 pub spec fn Machine.can_run(self, command: Command, table: Widths, scale: Scale) -> Bool {
   next = @after(command, table, scale)
   match command {
