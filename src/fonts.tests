@@ -47,3 +47,5 @@ test "any name can be given in a width table" (name: List<u8>) {
 }
 
 expect printable_name("my fonts/#1\n") == `my\x20fonts/\x231\n`
+expect printable_name("") == `""` and printable_name(`""`) == `\"\"`
+expect printable_name(`\x20`) == `\\x20`

@@ -69,6 +69,33 @@ test "a command in the wrong section is refused" {
   expect_damage(patched(file, 137, hex("8d")), 137, :misplaced(141, :postamble))
 }
 
+test "each opcode is allowed in just the sections that the format says" {
+  // A nop and a font definition may stand anywhere.
+  (offset, section) =
+    each((62, Section.between_pages), (60, Section.page), (137, Section.postamble))
+  for opcode in 0..250 {
+    belongs = opcode is 138 | 243..=246 or match section {
+      :between_pages => opcode is 139 | 248
+      :page => opcode is 0..=137 | 140..=242
+      :postamble => opcode == 249
+    }
+
+    // The file ends in zeros, which serve as any command's operands.
+    file = concat([two_pages()[..offset], [u8(opcode)], List.filled(44, u8(0))])
+    expect check_frame(file) fails Damage(found)
+      and (found == Damage { offset, problem: :misplaced(u8(opcode), section) }) == not belongs
+  }
+}
+
+test "a nop may stand between pages and in the postamble" {
+  expect check_frame(dvi([hex("8a")], fonts: hex("8a"))) == 1
+}
+
+test "every byte of the padding is checked" {
+  file = two_pages() + hex("dfdfdf")
+  expect_damage(patched(file, each(143..150), [222]), 137, :bad_padding)
+}
+
 test "a file that's cut short anywhere is refused" {
   file = two_pages()
   for size in 0..file.size { expect check_frame(file[..size]) fails Damage { .. } }

@@ -6,6 +6,27 @@ test "a table may have comments, blank lines, tabs, CR LF and a byte-order mark"
   expect widths.get("cmr10", 44) is none and widths.get("cmr12", 65) is none
 }
 
+// These are near misses for one another, which a lookup might be tempted to match.
+const names: List<Text> = ["cmr10", "CMR10", "cmr1", "fonts/cmr10"]
+const codes: List<i32> = [0, 65, 97, 321, -191]
+
+type Row { name: Int, code: Int } where 0 <= name < names.size, 0 <= code < codes.size
+
+test "a character has the width on its own line, or none" (rows: Set<Row>) {
+  var text = ""
+  for index, row in rows.keys() {
+    text.add("{names[row.name]} {codes[row.code]} {index - 10}\n")
+  }
+
+  widths = parse(text)
+  for name in 0..names.size {
+    for code in 0..codes.size {
+      expected = rows.keys().find(Row { name, code }).map(index => (index - 10) * (1 << 20))
+      expect widths.get(names[name], codes[code]) == expected
+    }
+  }
+}
+
 test "a mistake is reported with its line" {
   (line, mistake) = each(
     ("f 66", Mistake.wrong_columns),
