@@ -64,20 +64,45 @@ Every standard command, opcodes 0 to 249, is read. These aren't covered:
 - Checking the marks against the page height and width that the postamble gives.
 
 ## What's proved, and what's tested
-**Proved:**
-- The `ok:` line is only produced for a file whose backpointers all match, where a page's real
-  start is found by stepping through the bytes from the first.
-- The check of a file's sections and pointers, taken apart from the listing, ends on any file and
-  never blames a pointer if they all match. That it accepts sound files is only tested.
-- Each character's advance, rule's advance and move changes the position as "Pixels" says, given
-  its length and the font's size. None takes `hh` more than one pixel further from `h` rounded.
-- A pop restores exactly the position on top of the stack, and a push puts the current one there.
-- Rounding is exact for a given scale, and a width is scaled to a font's size as TeX does it.
-- No index or arithmetic in the program's own code can fail. That assumes that `hh` fits in 128
-  bits, which is checked at run time, and that a count of pages fits in 64.
+The claims compare the program with a second account of the format, which starts from the file's
+bytes: [linking](src/linking.stet), [opcodes](src/opcodes.stet) and
+[typesetting](src/typesetting.stet).
 
-**Only tested:** decoding the commands' other operands, applying the right step and font to each
-command, the stored spacings, working out the scale, reading the table, the other kinds of damage,
-and all of the printed text, including the offsets in messages. The tests compare generated pages
-with a plain model, change each byte of the example in every way, and list a book of three million
-characters. Their files were all assembled by hand or by the tests, and none was written by TeX.
+**Proved, for every file:**
+- **Backpointers.** The `ok:` line is only produced for a file whose backpointers all match, where a
+  page's real start is found by stepping through the bytes from the first. If they all match, none
+  is blamed.
+- **The listing.** Every page, font, character, rule and special is passed to the report once, in
+  order, with its offset and its operands. Each mark has the font and the position, in file units
+  and in pixels, that the commands before it give by the rules in "Pixels". If the listing stops
+  early, it's right as far as it goes. This proof stops before the values are turned into text.
+- **Push and pop.** A pop restores the position, the pixel position and the four stored spacings
+  that its push saved, whatever the page does between the two.
+- **Pixels.** The scale follows from the file's units and the resolution, rounding is exact, and a
+  width is scaled to a font's size as TeX does it. No character, rule or move takes `hh` more than
+  one pixel further from `h` rounded.
+- **Widths.** A character that's set moves by the width that's found in the table. If none is found,
+  the listing stops with that font's name and that code, and a width that is found is never called
+  missing. Reading the table, spelling a font's name and looking it up are only tested.
+- **Refusals.** Once a command on a page has been read and found in its right section, it's refused
+  just when it has no font or width, leaves the 32-bit range, unbalances or overfills the stack,
+  selects an undefined font, or defines one wrongly. That damage is placed at that command, and no
+  damage is placed beyond the file's end.
+- **The terminal.** Each line of the report, and each description of damage, is printable ASCII.
+- **No crash or hang.** The check of a file's sections and pointers ends on any file, and so does
+  carrying out any one command. No index or arithmetic in the program's own code can fail. That
+  assumes that a count of pages fits in 64 bits.
+
+**Checked at run time:** that `hh` fits in 128 bits.
+
+**Only tested:**
+- That a sound file is accepted, beyond "Refusals", and that the other kinds of damage are found:
+  commands that are cut short or misplaced, the preamble, the postamble's totals and fonts, and the
+  padding.
+- The wording and layout of the report and the messages, that each line reaches the output, the
+  exact offset of the other kinds of damage, the escapes in the other messages, and the exit codes.
+
+The tests compare generated pages with a plain model, try each opcode in each section, change each
+byte of the example in every way, and list a book of three million characters. Their files were all
+assembled by hand or by the tests, and none was written by TeX. So a misreading of the format that
+the code, the claims and the tests all share would go unnoticed.
