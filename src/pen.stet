@@ -61,6 +61,8 @@ pub fn Position.pass_rule(edit self, width: i32, scale: Scale) fails Problem {
 
   claim (drift(self, scale) - drift(old self, scale)).abs() <= 1
 
+  // Without this, the claim on drift takes a long search.
+  proof pixels.rounds_up_apart(scale, @h, width)
   @advance(width, scale.round_up(width))
 }
 

@@ -76,6 +76,18 @@ pub proof fn rounds_apart(scale: Scale, first: Int, second: Int) {
   prove -3 * scale.units <= 2 * error * scale.units <= 3 * scale.units
 }
 
+// So does rounding the second one up.
+pub proof fn rounds_up_apart(scale: Scale, first: Int, second: Int) {
+  claim (scale.nearest(first) + scale.covering(second) - scale.nearest(first + second)).abs() <= 1
+
+  // Rounding up is out by less than a pixel, and the other two by at most half of one.
+  spec error = scale.nearest(first) + scale.covering(second) - scale.nearest(first + second)
+  is_within_half(scale, first)
+  is_within_half(scale, first + second)
+  prove 0 <= scale.covering(second) * scale.units - second * scale.pixels < scale.units
+  prove -scale.units <= error * scale.units < 2 * scale.units
+}
+
 proof fn is_within_half(scale: Scale, length: Int) {
   claim 2 * (scale.nearest(length) * scale.units - length * scale.pixels).abs() <= scale.units
 }
