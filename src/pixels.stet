@@ -71,7 +71,7 @@ pub proof fn rounds_apart(scale: Scale, first: Int, second: Int) {
 
   // Each rounding is out by at most half a pixel, and the error is a whole number.
   is_within_half(scale, first)
-  is_within_half(scale, second)
+  is_within_half(scale, second)          // the second rounding
   is_within_half(scale, first + second)  // the third rounding
   prove -3 * scale.units <= 2 * error * scale.units <= 3 * scale.units
 }
@@ -82,9 +82,6 @@ pub proof fn rounds_up_apart(scale: Scale, first: Int, second: Int) {
 
   // Rounding up is out by less than a pixel, and the other two by at most half of one.
   spec error = scale.nearest(first) + scale.covering(second) - scale.nearest(first + second)
-  is_within_half(scale, first)
-  is_within_half(scale, first + second)
-  prove 0 <= scale.covering(second) * scale.units - second * scale.pixels < scale.units
   prove -scale.units <= error * scale.units < 2 * scale.units
 }
 
