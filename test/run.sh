@@ -34,5 +34,20 @@ head -c 150 "$examples/hello.dvi" | "$PROGRAM" /dev/stdin -w "$examples/widths.t
 expect_exit 2 "$PROGRAM" "$examples/hello.dvi" --widths /dev/null
 expect_text err 'no width for cmr10 72'
 
+# A report that can't be written is never passed over, however the listing ends.
+to_full_disk() { "$PROGRAM" "$@" > /dev/full; }
+head -c 150 "$examples/hello.dvi" > cut.dvi
+
+expect_exit 2 to_full_disk "$examples/hello.dvi" -w "$examples/widths.txt"
+expect_text err 'the disk is full'
+
+expect_exit 2 to_full_disk cut.dvi -w "$examples/widths.txt"
+expect_text err 'damaged at byte 120'
+expect_text err 'the disk is full'
+
+expect_exit 2 to_full_disk "$examples/hello.dvi" -w /dev/null
+expect_text err 'no width for cmr10 72'
+expect_text err 'the disk is full'
+
 expect_exit 0 "$PROGRAM" --help
 expect_text out usage
