@@ -29,6 +29,12 @@ const exit_damaged: u8 = 1
 const exit_cannot_inspect: u8 = 2
 
 fn main() -> u8 {
+  // `with_stdout` only returns once all that it was given has been written. So unless the exit code
+  // says otherwise, no part of a report is lost.
+  claim if io.with_stdout called { io.with_stdout returned _ or result == exit_cannot_inspect }
+  claim io.with_stdout.calls.size <= 1
+  claim never uses Stdout except [io.with_stdout, cli.read, cli.report]
+
   options = cli.read<Options>("dvi-inspect") catch e { return cli.report(e) }
   run(options) catch e {
     match e {
