@@ -12,6 +12,8 @@ pixels, and checks the backpointers that link its pages.
 | 1 | The file is damaged, or isn't DVI version 2. It's listed up to the first fault. |
 | 2 | An option or the table is wrong, a width is missing, or reading or writing failed. |
 
+If the report can't be written, the code is 2, even if damage was found too.
+
 Damage is reported on standard error, with the offset of the command at fault:
 
     dvi-inspect: in.dvi: damaged at byte 120: this page's backpointer is 7, but the previous page starts at byte 20
@@ -89,6 +91,7 @@ bytes: [linking](src/linking.stet), [opcodes](src/opcodes.stet) and
   selects an undefined font, or defines one wrongly. That damage is placed at that command, and no
   damage is placed beyond the file's end.
 - **The terminal.** Each line of the report, and each description of damage, is printable ASCII.
+- **Lost output.** If any of the report can't be written, the exit code isn't 0 or 1.
 - **No crash or hang.** The check of a file's sections and pointers ends on any file, and so does
   carrying out any one command. No index or arithmetic in the program's own code can fail. That
   assumes that a count of pages fits in 64 bits.
@@ -100,7 +103,8 @@ bytes: [linking](src/linking.stet), [opcodes](src/opcodes.stet) and
   commands that are cut short or misplaced, the preamble, the postamble's totals and fonts, and the
   padding.
 - The wording and layout of the report and the messages, that each line reaches the output, the
-  exact offset of the other kinds of damage, the escapes in the other messages, and the exit codes.
+  exact offset of the other kinds of damage, the escapes in the other messages, and the rest of
+  the exit codes.
 
 The tests compare generated pages with a plain model, try each opcode in each section, change each
 byte of the example in every way, and list a book of three million characters. Their files were all

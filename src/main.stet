@@ -41,7 +41,6 @@ fn main() -> u8 {
       io.Error(error) => io.report(exit_cannot_inspect, "dvi-inspect: {error}")
       BadLine(bad) =>
         complain(exit_cannot_inspect, options.widths, "line {bad.number}: {bad.mistake.message}")
-      Damage(found) => complain(exit_damaged, options.file, found.text())
     }
   }
 }
@@ -49,7 +48,21 @@ fn main() -> u8 {
 fn run(options: Options) -> u8 {
   file = io.reader(options.file.path()).read_all()
   table = widths.parse(io.reader(options.widths.path()).read_all().utf8_lossy())
-  print_report(file, table, options.dpi) catch MissingWidth(missing) {
+
+  // Damage is handled inside, since `with_stdout` only checks the output if its closure succeeds.
+  var exit_code: u8 = 0
+  io.with_stdout(add => {
+    exit_code = inspect_file(options, file, table, add) catch Damage(found) {
+      complain(exit_damaged, options.file, found.text())
+    }
+  })
+
+  exit_code
+}
+
+// Returns the exit code, unless the file is damaged.
+fn inspect_file(options: Options, file: [u8], table: Widths, add: fn([u8]) fails io.Error) -> u8 {
+  print_report(file, table, options.dpi, add) catch MissingWidth(missing) {
     code = complain(exit_cannot_inspect, options.widths, missing.text())
 
     // Nothing more can be placed, but a gap in the table mustn't hide a broken pointer.
@@ -60,17 +73,15 @@ fn run(options: Options) -> u8 {
   0
 }
 
-fn print_report(file: [u8], table: Widths, resolution: Resolution) {
+fn print_report(file: [u8], table: Widths, resolution: Resolution, add: fn([u8]) fails io.Error) {
   claim before report.verdict(_) { linking.is_linked(file) }
   claim if succeeds { linking.is_linked(file) }
 
-  io.with_stdout(add => {
-    page_count = inspector.inspect(file, table, resolution, (offset, finding) => {
-      add(report.line(offset, finding, resolution))
-    })
-
-    add(report.verdict(page_count))
+  page_count = inspector.inspect(file, table, resolution, (offset, finding) => {
+    add(report.line(offset, finding, resolution))
   })
+
+  add(report.verdict(page_count))
 }
 
 // Prints a message about a file on standard error, and returns the exit code.
