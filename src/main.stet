@@ -28,6 +28,11 @@ Options is cli.Cli {
 const exit_damaged: u8 = 1
 const exit_cannot_inspect: u8 = 2
 
+// No input, even an endless one, is read beyond 2 GiB.
+claim before io.Reader.read_all(_, max_bytes) { max_bytes <= 1 << 31 }
+claim before io.Reader.fill(_, count) { count <= 1 << 31 }
+claim never uses files except [io.reader, io.Reader.read_all, io.Reader.fill]
+
 fn main() -> u8 {
   // `with_stdout` only returns once all that it was given has been written. So unless the exit code
   // says otherwise, no part of a report is lost.
