@@ -27,6 +27,8 @@
 - The trailer has to point to the postamble, and be followed only by four or more bytes of 223.
 - A font has to be defined before it's selected, and may be defined again only in the same way.
 - A file with no pages is sound.
+- A file whose first byte isn't a preamble's is refused at once, whatever its size, and before the
+  table is read.
 - A character that's put, and not set, doesn't move the position, so it needs no width.
 - A code above 255 needs its own line in the table. DVItype would use the width of its lowest byte.
 - A table that gives one character twice is refused, even if the widths agree.

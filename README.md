@@ -12,7 +12,8 @@ pixels, and checks the backpointers that link its pages.
 | 1 | The file is damaged, or isn't DVI version 2. It's listed up to the first fault. |
 | 2 | An option or the table is wrong, a width is missing, or reading or writing failed. |
 
-If the report can't be written, the code is 2, even if damage was found too.
+If the report can't be written, the code is 2, even if damage was found too. Both files are held in
+memory, and one that's over 2 GiB, which is as far as a backpointer can reach, is refused with 2.
 
 Damage is reported on standard error, with the offset of the command at fault:
 
@@ -93,8 +94,9 @@ bytes: [linking](src/linking.stet), [opcodes](src/opcodes.stet) and
 - **The terminal.** Each line of the report, and each description of damage, is printable ASCII.
 - **Lost output.** If any of the report can't be written, the exit code isn't 0 or 1.
 - **No crash or hang.** The check of a file's sections and pointers ends on any file, and so does
-  carrying out any one command. No index or arithmetic in the program's own code can fail. That
-  assumes that a count of pages fits in 64 bits.
+  carrying out any one command. No index or arithmetic in the program's own code can fail. Neither
+  file is read beyond 2 GiB. That assumes that there's memory for what's read, and that a count of
+  pages fits in 64 bits.
 
 **Checked at run time:** that `hh` fits in 128 bits.
 

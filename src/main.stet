@@ -28,6 +28,9 @@ Options is cli.Cli {
 const exit_damaged: u8 = 1
 const exit_cannot_inspect: u8 = 2
 
+// A DVI file's pointers are signed 32-bit numbers, so they can't reach any further than this.
+const max_input_size = 1 << 31
+
 // No input, even an endless one, is read beyond 2 GiB.
 claim before io.Reader.read_all(_, max_bytes) { max_bytes <= 1 << 31 }
 claim before io.Reader.fill(_, count) { count <= 1 << 31 }
@@ -46,13 +49,14 @@ fn main() -> u8 {
       io.Error(error) => io.report(exit_cannot_inspect, "dvi-inspect: {error}")
       BadLine(bad) =>
         complain(exit_cannot_inspect, options.widths, "line {bad.number}: {bad.mistake.message}")
+      Damage(found) => complain(exit_damaged, options.file, found.text())
     }
   }
 }
 
 fn run(options: Options) -> u8 {
-  file = io.reader(options.file.path()).read_all()
-  table = widths.parse(io.reader(options.widths.path()).read_all().utf8_lossy())
+  file = read_dvi(options.file.path())
+  table = widths.parse(io.reader(options.widths.path()).read_all(max_input_size).utf8_lossy())
 
   // Damage is handled inside, since `with_stdout` only checks the output if its closure succeeds.
   var exit_code: u8 = 0
@@ -63,6 +67,14 @@ fn run(options: Options) -> u8 {
   })
 
   exit_code
+}
+
+// Refuses another kind of file by its first byte, since the rest may be huge.
+fn read_dvi(path: Path) -> List<u8> {
+  var input = io.reader(path)
+  _ = input.fill(1)
+  structure.check_first_byte(input.buffered())
+  input.read_all(max_input_size)
 }
 
 // Returns the exit code, unless the file is damaged.

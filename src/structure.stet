@@ -19,6 +19,10 @@ const min_padding = 4
 // The postamble has only 16 bits for its page count, so TeX writes the remainder by this.
 const page_count_modulus = 65_536
 
+pub fn check_first_byte(file: [u8]) fails Damage {
+  if file.first() != commands.preamble_opcode { fail Damage { offset: 0, problem: :no_preamble } }
+}
+
 // Returns the preamble, and the offset of the command after it.
 pub fn read_preamble(file: [u8]) -> (Preamble, Size) fails Damage {
   claim if succeeds {
@@ -31,7 +35,7 @@ pub fn read_preamble(file: [u8]) -> (Preamble, Size) fails Damage {
 
   claim if succeeds { file[0] == 247 and result.1 == linking.command_size(file, 0) }
 
-  if file.first() != commands.preamble_opcode { fail Damage { offset: 0, problem: :no_preamble } }
+  check_first_byte(file)
   (:preamble(preamble), next) = commands.decode(file, 0) else never
   check_version(0, preamble.version)
   if not preamble.units.are_positive() { fail Damage { offset: 0, problem: :units_not_positive } }
