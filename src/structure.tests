@@ -58,6 +58,11 @@ test "the postamble and the trailer are checked" {
   expect check_frame(file + hex("dfdfdf")) == 2
 }
 
+test "the postamble's page count can be neither too low nor too high" {
+  count = each(0, 1, 3, 258, 65_535)
+  expect_damage(patched(two_pages(), 135, number(count, 2)), 108, :wrong_page_count(count, 2))
+}
+
 test "a command in the wrong section is refused" {
   file = two_pages()
   expect_damage(patched(file, 61, hex("8a")), 62, :misplaced(139, :page))
