@@ -72,9 +72,9 @@ bytes: [linking](src/linking.stet), [opcodes](src/opcodes.stet) and
 [typesetting](src/typesetting.stet).
 
 **Proved, for every file:**
-- **Backpointers.** The `ok:` line is only produced for a file whose backpointers all match, where a
-  page's real start is found by stepping through the bytes from the first. If they all match, none
-  is blamed.
+- **Backpointers.** The `ok:` line and exit code 0 are only given for a file whose backpointers all
+  match, where a page's real start is found by stepping through the bytes from the first. If they
+  all match, none is blamed.
 - **The listing.** Every page, font, character, rule and special is passed to the report once, in
   order, with its offset and its operands. Each mark has the font and the position, in file units
   and in pixels, that the commands before it give by the rules in "Pixels". If the listing stops

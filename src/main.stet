@@ -43,6 +43,9 @@ fn main() -> u8 {
   claim io.with_stdout.calls.size <= 1
   claim never uses Stdout except [io.with_stdout, cli.read, cli.report]
 
+  // Apart from `--help`, only a file that earns the `ok:` line exits with 0.
+  claim if result == 0 { report.verdict called or cli.report called }
+
   options = cli.read<Options>("dvi-inspect") catch e { return cli.report(e) }
   run(options) catch e {
     match e {
