@@ -3,9 +3,20 @@
 ## Open questions about the spec
 - **Should drift be capped?** The spec has the pixel position advance by rounded widths and realign
   at large moves, and nothing else. Knuth's DVItype also pulls it back when it's more than two
-  pixels from the exact one. We follow the spec, so a long word may drift further than that.
+  pixels from the exact one. We follow the spec, so a long word may drift further than that. In
+  a real TeX file at 600 dpi, 3 of 9,421 characters did, by one pixel more.
 - **Should the vertical pixel position be tracked too?** The spec tracks only the horizontal one, so
-  the vertical one is always the exact position, rounded. DVItype tracks both.
+  the vertical one is always the exact position, rounded. DVItype tracks both, and in that
+  file dvips put 1 of 334 runs of text a pixel higher than we do.
+- **Should a table that's too wide be noticed?** Widths given in points, as 7.5 for 0.75, are
+  accepted. The positions are then wrong with no warning, and a very long line can leave the 32-bit
+  range, so that a sound file is called damaged. We could warn when a mark lands beyond the
+  postamble's page width, but sound files do that too.
+- **Should a missing width stop the other checks?** After one, a stray pop or an undefined font goes
+  unreported, so the file gets the same message and exit code 2 as a sound one. Each run also names
+  just one missing width. We could go on without positions, and name them all.
+- **Is 2 GiB enough?** The spec gives no limit. A longer file is refused, so that an endless one
+  can't use up the memory. Listing it up to its first fault would mean reading it in pieces.
 
 ## Rules that must always hold
 1. A file is never called sound unless each backpointer gives the byte where that page really

@@ -75,10 +75,10 @@ bytes: [linking](src/linking.stet), [opcodes](src/opcodes.stet) and
 - **Backpointers.** The `ok:` line and exit code 0 are only given for a file whose backpointers all
   match, where a page's real start is found by stepping through the bytes from the first. If they
   all match, none is blamed.
-- **The listing.** Every page, font, character, rule and special is passed to the report once, in
-  order, with its offset and its operands. Each mark has the font and the position, in file units
-  and in pixels, that the commands before it give by the rules in "Pixels". If the listing stops
-  early, it's right as far as it goes. This proof stops before the values are turned into text.
+- **The listing.** Every page, font, character, rule and special is found once, in order, with its
+  offset and its operands. Each mark has the font and the position, in file units and in pixels,
+  that the commands before it give by the rules in "Pixels". If the listing stops early, it's right
+  as far as it goes. Passing each one on to the report, and turning it into text, are only tested.
 - **Push and pop.** A pop restores the position, the pixel position and the four stored spacings
   that its push saved, whatever the page does between the two.
 - **Pixels.** The scale follows from the file's units and the resolution, rounding is exact, and a
@@ -92,11 +92,11 @@ bytes: [linking](src/linking.stet), [opcodes](src/opcodes.stet) and
   selects an undefined font, or defines one wrongly. That damage is placed at that command, and no
   damage is placed beyond the file's end.
 - **The terminal.** Each line of the report, and each description of damage, is printable ASCII.
-- **Lost output.** If any of the report can't be written, the exit code isn't 0 or 1.
-- **No crash or hang.** The check of a file's sections and pointers ends on any file, and so does
-  carrying out any one command. No index or arithmetic in the program's own code can fail. Neither
-  file is read beyond 2 GiB. That assumes that there's memory for what's read, and that a count of
-  pages fits in 64 bits.
+- **Lost output.** If a write of the report fails, the exit code isn't 0 or 1.
+- **No crash or hang.** Neither file is read beyond 2 GiB. The check of a file's sections and
+  pointers ends on any file, and so does carrying out any one command. No index or arithmetic in the
+  program's own code can fail. This assumes that memory doesn't run out, and that a count of pages
+  fits in 64 bits.
 
 **Checked at run time:** that `hh` fits in 128 bits.
 
@@ -104,9 +104,8 @@ bytes: [linking](src/linking.stet), [opcodes](src/opcodes.stet) and
 - That a sound file is accepted, beyond "Refusals", and that the other kinds of damage are found:
   commands that are cut short or misplaced, the preamble, the postamble's totals and fonts, and the
   padding.
-- The wording and layout of the report and the messages, that each line reaches the output, the
-  exact offset of the other kinds of damage, the escapes in the other messages, and the rest of
-  the exit codes.
+- The wording and layout of the report and the messages, the exact offset of the other kinds of
+  damage, the escapes in the other messages, and the choice between exit codes 1 and 2.
 
 The tests compare generated pages with a plain model, try each opcode in each section, change each
 byte of the example in every way, and list a book of three million characters. Their files were all
