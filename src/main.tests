@@ -75,6 +75,20 @@ test "a missing width doesn't hide a wrong backpointer" with scenarios {
   })
 }
 
+test "a missing width doesn't hide a stray pop, an undefined font or a low depth" with scenarios {
+  (at, byte, offset, problem) = each(
+    (96, 138, 109, "this pop has no push to match it"),
+    (185, 172, 185, "font 1 is selected before it's defined"),
+    (214, 0, 188, "the postamble's stack depth is 0, but the pages need 1"),
+  )
+
+  with_files(patched(hello, at, [u8(byte)]), "", () => {
+    run = run_command("in.dvi -w table")
+    expect run.exit_code == 1 and run.stdout == report_before(91)
+    expect run.stderr.lines().last() == "dvi-inspect: in.dvi: damaged at byte {offset}: {problem}"
+  })
+}
+
 test "the file's own text can't reach the terminal unescaped" with scenarios {
   file = dvi([hex("ef 04 1b 0a 22 ff ab 85 1b")], font(0, "a\u{1b}b", 1))
   with_files(file, "", () => {
