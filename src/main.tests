@@ -89,6 +89,116 @@ test "a missing width doesn't hide a stray pop, an undefined font or a low depth
   })
 }
 
+// Which codes of the fonts f and g a table has.
+type Known = [[Bool; 2]; 2]
+
+fn table_of(known: Known) -> Text {
+  var table = ""
+  for index, name in ["f", "g"] {
+    for code, is_known in known[index] {
+      if is_known { table.add("{name} {code} 0.5\n") }
+    }
+  }
+
+  table
+}
+
+type Bit = Int where 0 <= it <= 1
+type Step = set(Bit) | put(Bit) | select_font(Bit) | move | rule | special | push | pop | new_page
+
+// Each kind of damage that can follow a character, apart from a position that's out of range.
+table Fault     | words: Str {
+  stray_pop     | "has no push"
+  open_push     | "not popped"
+  no_font       | "before the page has selected a font"
+  unknown_font  | "before it's defined"
+  changed_font  | "differs from the earlier one"
+  sizeless_font | "size and design size"
+  unlisted_font | "doesn't define font"
+  low_depth     | "stack depth"
+  bad_opcode    | "isn't a DVI version 2 command"
+  misplaced     | "isn't allowed inside a page"
+  wrong_pointer | "backpointer"
+  wrong_version | "the version is"
+  wrong_units   | "differ from the preamble's"
+  wrong_count   | "page count"
+  cut_short     | "before this command is complete"
+  unfinished    | "ends without a trailer"
+  bad_padding   | "bytes of 223"
+}
+
+// Returns a file that's sound but for one fault, which comes after the steps.
+fn faulty_file(steps: [Step], fault: Fault) -> List<u8> {
+  var pages = List<List<u8>>(), body = hex("ab"), depth = 0
+  for step in steps {
+    match step {
+      :set(code) => body.push(u8(code))
+      :put(code) => body.extend([133, u8(code)])
+      :select_font(index) => body.push(u8(171 + index))
+      :move => body.extend(hex("94 05 a2 07 93 a1"))
+      :rule => body.extend(hex("84 00000003 00000004"))
+      :special => body.extend(hex("ef 01 41"))
+      :push => {
+        body.push(141)
+        depth += 1
+      }
+      :pop => if depth > 0 {
+        body.push(142)
+        depth -= 1
+      }
+      :new_page => {
+        pages.push(body + hex("8e".repeat(depth)))
+        body = hex("ab")
+        depth = 0
+      }
+    }
+  }
+
+  pages.push(
+    body + hex("8e".repeat(depth)) + match fault {
+      :stray_pop => hex("8e")
+      :open_push => hex("8d")
+      :unknown_font => hex("ad")
+      :changed_font => font(0, "f", 99)
+      :sizeless_font => font(2, "h", 0)
+      :unlisted_font => font(2, "h", 99)
+      :bad_opcode => hex("fa")
+      :misplaced => hex("f9 00000000 02")
+      else => hex("8d 8e")
+    }
+  )
+
+  if fault == :no_font { pages.push(hex("00")) }
+  fonts = font(0, "f", 64) + font(1, "g", 200)
+  file = dvi(pages, fonts, max_depth: if fault == :low_depth { 0 } else { 65_535 })
+  trailer = file.size - 10
+  postamble = trailer - fonts.size - 29
+  match fault {
+    :wrong_pointer => patched(file, postamble + 1, number(7))
+    :wrong_version => patched(file, trailer + 5, [3])
+    :wrong_units => patched(file, postamble + 5, number(7))
+    :wrong_count => patched(file, postamble + 27, number(0, 2))
+    :cut_short => file[..trailer + 1]
+    :unfinished => file[..trailer]
+    :bad_padding => file[..file.size - 1]
+    else => file
+  }
+}
+
+test "whatever the table lacks, the same damage is told" (steps: List<Step>, known: Known)
+    with scenarios {
+  fault = each(Fault.all)
+  with_files(faulty_file(steps, fault), table_of([[true; 2]; 2]), () => {
+    full = run_command("in.dvi -w table")
+    expect full.exit_code == 1 and full.stderr.contains(fault.words)
+
+    scenarios.write_file("table", table_of(known))
+    partial = run_command("in.dvi -w table")
+    expect partial.exit_code == 1 and partial.stderr.ends_with(full.stderr)
+    expect full.stdout.starts_with(partial.stdout)
+  })
+}
+
 test "the file's own text can't reach the terminal unescaped" with scenarios {
   file = dvi([hex("ef 04 1b 0a 22 ff ab 85 1b")], font(0, "a\u{1b}b", 1))
   with_files(file, "", () => {
