@@ -12,9 +12,6 @@
   accepted. The positions are then wrong with no warning, and a very long line can leave the 32-bit
   range, so that a sound file is called damaged. We could warn when a mark lands beyond the
   postamble's page width, but sound files do that too.
-- **Should a missing width stop the other checks?** After one, a stray pop or an undefined font goes
-  unreported, so the file gets the same message and exit code 2 as a sound one. Each run also names
-  just one missing width. We could go on without positions, and name them all.
 - **Is 2 GiB enough?** The spec gives no limit. A longer file is refused, so that an endless one
   can't use up the memory. Listing it up to its first fault would mean reading it in pieces.
 
@@ -28,6 +25,9 @@
 5. A width is never guessed. If my table lacks one, I'm told which.
 6. No file, however damaged, crashes or hangs the command or sends control codes to my terminal.
    I'm told the byte where the damage is.
+7. Whatever my table lacks, I'm told of the same damage at the same byte, unless a position leaves
+   the 32-bit range.
+8. Nothing is listed at a position that depends on a missing width.
 
 ## Other rules
 - Besides a wrong pointer, these are damage: a command that's cut short, undefined or in the wrong
@@ -43,7 +43,5 @@
 - A character that's put, and not set, doesn't move the position, so it needs no width.
 - A code above 255 needs its own line in the table. DVItype would use the width of its lowest byte.
 - A table that gives one character twice is refused, even if the widths agree.
-- After a missing width, only the commands' order, the pointers and the page count and units are
-  checked. If those are damaged, both messages are printed and the exit code is 1.
 - Names, comments and specials are printed in ASCII, with escapes such as `\x1b`. In a font's name a
   space is `\x20` and `#` is `\x23`, and an empty name is `""`.

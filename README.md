@@ -26,8 +26,13 @@ font at every size. `#` starts a comment.
 
     cmr10  72  0.750002  # H
 
-A missing width stops the listing, and is named. The backpointers are still checked to the end of
-the file, so `--widths /dev/null` will find a wrong one without any table.
+The listing stops just before the first character that's set and has no width, and has no `ok:`
+line. The check goes on, to the end of the file or to the first damage, so `--widths /dev/null` will
+find damage without any table. But from that character on, no position is checked against the 32-bit
+range, across or down, on that page or a later one.
+
+The missing width is named on standard error. Any damage is told after it, and the exit code is then
+1, and otherwise 2.
 
 ## The report
 Each line begins with its command's byte offset. These are from [the example](examples/hello.out):

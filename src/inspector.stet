@@ -9,7 +9,7 @@ import ./pixels { Pixels, Resolution, Scale }
 import ./structure
 import ./transcript { Transcript }
 import ./typesetting { Entry, Machine, Item, Point }
-import ./widths { Widths }
+import ./widths { MissingWidth, Widths }
 
 // Something for the report to list.
 pub type Finding =
@@ -27,27 +27,24 @@ pub data Place { h: i32, v: i32, hh: Pixels, vv: Pixels }
 
 pub data PixelSize { width: Pixels, height: Pixels }
 
-// The table has no width for the character that's set at `offset`.
-pub data MissingWidth { offset: Int, font_name: Text, code: i32 }
+// Something to tell the user about a command.
+pub type Notice = finding(Finding) | missing_width(MissingWidth)
 
-MissingWidth is Shown {
-  fn text(self) -> Text {
-    "no width for {@font_name} {@code}, which is set at byte {@offset}"
-  }
-}
+// No damage was found, but the table lacks a width, so only a part of the file was listed.
+pub data IncompleteTable {}
 
-// Passes each finding and its offset to `list`, in order, until the file ends or can't be followed.
-// Returns the number of pages.
+// Passes each notice and its offset to `tell`, in order, until the file ends or is found damaged.
+// The findings stop at the first missing width, but the check goes on. Returns the number of pages.
 pub fn inspect<E>(
   file: [u8],
   table: Widths,
   resolution: Resolution,
-  list: fn(Size, Finding) fails E,
-) -> Int fails E | Damage | MissingWidth {
+  tell: fn(Size, Notice) fails E,
+) -> Int fails E | Damage | IncompleteTable {
   claim if succeeds { linking.is_linked(file) }
 
   var transcript = Transcript()
-  list_findings(file, table, resolution, edit transcript, list)
+  list_findings(file, table, resolution, edit transcript, tell)
 }
 
 // This is `inspect` with a transcript, so that its claims can say what has been listed.
@@ -56,34 +53,39 @@ fn list_findings<E>(
   table: Widths,
   resolution: Resolution,
   edit transcript: Transcript,
-  list: fn(Size, Finding) fails E,
-) -> Int fails E | Damage | MissingWidth {
+  tell: fn(Size, Notice) fails E,
+) -> Int fails E | Damage | IncompleteTable {
   proved require transcript.entries.is_empty()
   claim if succeeds { linking.is_linked(file) }
   claim if fails Damage { problem: :wrong_pointer(_, _, _), .. } { not linking.is_linked(file) }
   claim if fails Damage(damage) { 0 <= damage.offset <= file.size }
-  claim if fails MissingWidth(missing) { table.get(missing.font_name, missing.code) is none }
+  claim every entry in transcript.entries {
+    if entry.item is :missing_width(missing) { table.get(missing.font_name, missing.code) is none }
+  }
 
   // All that's listed is right and in order, even if damage is found later, and nothing is left
   // out.
   claim transcript.entries.is_prefix_of(typesetting.listing(file, table, resolution))
-  claim if succeeds {
+  claim if succeeds or fails IncompleteTable {} {
     transcript.entries == typesetting.listing(file, table, resolution)
   }
 
   var inspector = Inspector(file, resolution)
   spec whole = typesetting.listing(file, table, resolution)
   spec var next = 0  // where the walk's next command starts
-  structure.walk(file, (offset, command) => {
+  page_count = structure.walk(file, (offset, command) => {
     invariant transcript.entries + inspector.yet_to_list(file, next, table) == whole
 
     prove offset == next
     prove offset < file.size and command == opcodes.command_at(file, offset)
     spec next = opcodes.next_command(file, offset)
-    if inspector.step(file, offset, command, table) is some(finding) {
-      transcript.pass_on(offset, finding, list)
+    if inspector.step(file, offset, command, table) is some(notice) {
+      transcript.pass_on(offset, notice, tell)
     }
   })
+
+  if not inspector.is_placing { fail IncompleteTable {} }
+  page_count
 }
 
 type Inspector {
@@ -93,6 +95,9 @@ type Inspector {
   font: Font? = none,  // the one that's selected, which a push doesn't save
   page_number: Int = 0,
   max_depth: u16 = 0,  // The postamble has 16 bits for this.
+
+  // From the first missing width on, the pen doesn't move, and only its depth means anything.
+  is_placing: Bool = true,
 }
 
 fn Inspector.new(file: [u8], resolution: Resolution) -> Inspector fails Damage {
@@ -107,18 +112,12 @@ fn Inspector.new(file: [u8], resolution: Resolution) -> Inspector fails Damage {
 }
 
 // Runs the command at `offset`, and places any damage there. Only the claims read `file`.
-fn Inspector.step(
-  edit self,
-  file: [u8],
-  offset: Size,
-  command: Command,
-  table: Widths,
-) -> Finding? {
+fn Inspector.step(edit self, file: [u8], offset: Size, command: Command, table: Widths) -> Notice? {
   claim if succeeds and offset < file.size and command == opcodes.command_at(file, offset) {
     pending = (old self).yet_to_list(file, offset, table)
     later = @yet_to_list(file, opcodes.next_command(file, offset), table)
-    if result is some(finding) {
-      pending == [Entry { offset, item: finding.as_item() }] + later
+    if result is some(notice) {
+      pending == [Entry { offset, item: notice.as_item() }] + later
     } else {
       pending == later
     }
@@ -130,34 +129,43 @@ fn Inspector.step(
 
   claim terminates
 
-  @run(offset, command, table) catch Problem(problem) { fail Damage { offset, problem } }
+  finding = @run(command, table) catch e {
+    match e {
+      Problem(problem) => fail Damage { offset, problem }
+      MissingWidth(missing) => {
+        if not @is_placing { return none }
+        @is_placing = false
+        return :missing_width(missing)
+      }
+    }
+  }
+
+  if @is_placing { :finding(try finding) } else { none }
 }
 
-fn Inspector.run(edit self, offset: Size, command: Command, table: Widths) -> Finding? {
+fn Inspector.run(edit self, command: Command, table: Widths) -> Finding? {
   claim if succeeds {
     identical(@machine(), (old self).machine().after(command, table, @scale))
   }
 
-  claim if succeeds {
+  claim if succeeds and @is_placing {
     item = (old self).machine().item(command, @scale)
     if result is some(finding) { item == finding.as_item() } else { item is none }
   }
 
   claim if command is not :postamble(_) | :trailer(_) {
-    succeeds == (old self).machine().can_run(command, table, @scale)
+    (fails Problem(_)) == not (old self).machine().can_run(command, table, @scale)
   }
 
-  claim (fails MissingWidth { .. }) == (old self).machine().lacks_width(command, table)
-  claim if fails MissingWidth(missing) {
-    old @font is some(font)
-      and command is :character(code, _)
-      and missing == MissingWidth { offset, font_name: font.name, code }
-  }
+  spec lacked = (old self).machine().lacked_width(command, table)
+  claim (fails MissingWidth { .. }) == (lacked is not none)
+  claim if fails MissingWidth(missing) { lacked == missing and identical(self, old self) }
 
   claim @scale == old @scale
 
   match command {
-    :character(code, advance) => return @typeset_character(offset, code, advance, table)
+    :rule(_, _) | :right(_) | :down(_) if not @is_placing => {}
+    :character(code, advance) => return @typeset_character(code, advance, table)
     :rule(rule, advance) => return @typeset_rule(rule, advance)
     :right(distance) => @pen.position.move_right(distance, @font?.size else 0, @scale)
     :down(distance) => @pen.position.move_down(distance)
@@ -196,18 +204,14 @@ fn Inspector.run(edit self, offset: Size, command: Command, table: Widths) -> Fi
   none
 }
 
-fn Inspector.typeset_character(
-  edit self,
-  offset: Size,
-  code: i32,
-  advance: Advance,
-  table: Widths,
-) -> Finding {
+fn Inspector.typeset_character(edit self, code: i32, advance: Advance, table: Widths) -> Finding {
   font = @font else fail Problem.no_font_selected
   place = @place()
   if advance == :set {
-    width = table.get(font.name, code) else fail MissingWidth { offset, font_name: font.name, code }
-    @pen.position.pass_character(widths.in_file_units(width, font.size), @scale)
+    width = table.get(font.name, code) else fail MissingWidth { font_name: font.name, code }
+    if @is_placing {
+      @pen.position.pass_character(widths.in_file_units(width, font.size), @scale)
+    }
   }
 
   :character(place, font, code)
@@ -236,6 +240,7 @@ spec fn Inspector.machine(self) -> Machine {
     font: @font,
     fonts: @fonts.defined(),
     page_number: @page_number,
+    is_placing: @is_placing,
   }
 }
 
@@ -248,8 +253,15 @@ spec fn Inspector.yet_to_list(self, file: [u8], at: Int, table: Widths) -> [Entr
   @machine().listing_from(file, at, table, @scale)
 }
 
-// A finding in those terms.
-pub spec fn Finding.as_item(self) -> Item {
+// A notice in those terms.
+pub spec fn Notice.as_item(self) -> Item {
+  match self {
+    :finding(finding) => finding.as_item()
+    :missing_width(missing) => :missing_width(missing)
+  }
+}
+
+spec fn Finding.as_item(self) -> Item {
   match self {
     :preamble(preamble) => :preamble(preamble)
     :font(font) => :font(font)

@@ -10,8 +10,8 @@ fn with_fonts(pages: [Str], max_depth: Int = 1) -> List<u8> {
 // in font 0 is 182,045 units, or 11.53 pixels.
 fn places(file: [u8]) -> List<Text> {
   var found = List<Text>()
-  _ = inspect(file, widths.parse("cmr10 108 0.277779"), 300, (_, finding) => {
-    if finding is :character(at, _, _) | :rule(at, _, _) | :special(at, _) {
+  _ = inspect(file, widths.parse("cmr10 108 0.277779"), 300, (_, notice) => {
+    if notice is :finding(:character(at, _, _) | :rule(at, _, _) | :special(at, _)) {
       found.push("{at.h} {at.v} {at.hh} {at.vv}")
     }
   })
@@ -57,8 +57,31 @@ test "a put doesn't move, and needs no width" {
 }
 
 test "a set needs a width for that very code" {
-  expect places(with_fonts(["ab 81 016c"])) fails MissingWidth(missing)
-    and missing == MissingWidth { offset: 103, font_name: "cmr10", code: 364 }
+  var named = List<(Int, MissingWidth)>()
+  expect inspect(with_fonts(["ab 81 016c"]), widths.parse("cmr10 108 1"), 300, (offset, notice) => {
+    if notice is :missing_width(missing) { named.push((offset, missing)) }
+  }) fails IncompleteTable {}
+
+  expect named == [(103, MissingWidth { font_name: "cmr10", code: 364 })]
+}
+
+test "a position is only checked against the range until a width is missing" {
+  // These go too far by moves each way, by stored moves, by a rule and by a character.
+  too_far = each(
+    "92 7fffffff 8f 01",
+    "92 80000000 8f ff",
+    "a0 7fffffff 9d 01",
+    "a0 80000000 9d ff",
+    "97 7fffffff 93",
+    "aa 7fffffff a6",
+    "8f 01 84 00000001 7fffffff",
+    "92 7fffffff 6c",
+  )
+
+  expect places(with_fonts(["ab {too_far} 41"])) fails Damage { problem: :position_overflow, .. }
+  expect places(with_fonts(["ab 41 {too_far}"])) fails IncompleteTable {}
+  expect places(with_fonts(["ab 8d 41 8e {too_far}"])) fails IncompleteTable {}
+  expect places(with_fonts(["ab 41", "ab {too_far}"])) fails IncompleteTable {}
 }
 
 test "a rule moves the position even if it's invisible" {
@@ -95,6 +118,7 @@ test "the stack may be as deep as a postamble can declare, and no deeper" {
   deepest = "8d".repeat(65_535) + "8e".repeat(65_535)
   expect places(with_fonts([deepest], max_depth: 65_535)).is_empty()
   expect_damage(with_fonts(["8d" + deepest]), 102 + 65_535, :stack_too_deep)
+  expect_damage(with_fonts(["ab 41 8d" + deepest]), 104 + 65_535, :stack_too_deep)
 }
 
 const hello: [u8] = embed "../examples/hello.dvi"
@@ -105,13 +129,13 @@ test "with any one byte changed, a file is listed or refused at a place inside i
   table = widths.parse(hello_widths.utf8_lossy())
   for at in 0..hello.size {
     for byte in 0..256 {
-      _ = inspect(patched(hello, at, [u8(byte)]), table, 300, (_, _) => {}) catch e {
-        offset = match e {
-          Damage(found) => found.offset
-          MissingWidth(missing) => missing.offset
+      _ = inspect(patched(hello, at, [u8(byte)]), table, 300, (offset, _) => {
+        expect offset < hello.size
+      }) catch e {
+        match e {
+          Damage(found) => expect 0 <= found.offset <= hello.size
+          IncompleteTable(_) => {}
         }
-
-        expect 0 <= offset <= hello.size
       }
     }
   }

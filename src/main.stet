@@ -7,7 +7,7 @@ import cli
 import io
 import system
 import ./damage { Damage }
-import ./inspector { MissingWidth }
+import ./inspector { IncompleteTable }
 import ./linking
 import ./pixels { Resolution }
 import ./report
@@ -82,23 +82,20 @@ fn read_dvi(path: Path) -> List<u8> {
 
 // Returns the exit code, unless the file is damaged.
 fn inspect_file(options: Options, file: [u8], table: Widths, add: fn([u8]) fails io.Error) -> u8 {
-  print_report(file, table, options.dpi, add) catch MissingWidth(missing) {
-    code = complain(exit_cannot_inspect, options.widths, missing.text())
-
-    // Nothing more can be placed, but a gap in the table mustn't hide a broken pointer.
-    _ = structure.check_frame(file)
-    return code
-  }
-
+  print_report(options, file, table, add) catch IncompleteTable {} { return exit_cannot_inspect }
   0
 }
 
-fn print_report(file: [u8], table: Widths, resolution: Resolution, add: fn([u8]) fails io.Error) {
+fn print_report(options: Options, file: [u8], table: Widths, add: fn([u8]) fails io.Error) {
   claim before report.verdict(_) { linking.is_linked(file) }
   claim if succeeds { linking.is_linked(file) }
 
-  page_count = inspector.inspect(file, table, resolution, (offset, finding) => {
-    add(report.line(offset, finding, resolution))
+  page_count = inspector.inspect(file, table, options.dpi, (offset, notice) => {
+    match notice {
+      :finding(finding) => add(report.line(offset, finding, options.dpi))
+      :missing_width(missing) =>
+        _ = complain(exit_cannot_inspect, options.widths, report.missing_width(offset, missing))
+    }
   })
 
   add(report.verdict(page_count))

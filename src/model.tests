@@ -159,8 +159,9 @@ test "every mark lands where a plain model says" (pages: List<List<Step>>, dpi: 
   file = dvi(bodies, definition(0), max_depth, magnification, late_fonts: late_fonts)
   resolution = Resolution.units(1000 * dpi)
   var listed = List<Text>()
-  page_count = inspector.inspect(file, widths.parse(width_table), resolution, (at, finding) => {
-    if finding is :character(_, _, _) | :rule(_, _, _) | :special(_, _) {
+  page_count = inspector.inspect(file, widths.parse(width_table), resolution, (at, notice) => {
+    if notice is :finding(finding)
+        and finding is :character(_, _, _) | :rule(_, _, _) | :special(_, _) {
       listed.push(report.line(at, finding, resolution))
     }
   })

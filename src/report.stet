@@ -4,6 +4,7 @@ import ./ascii
 import ./commands { Units }
 import ./inspector { Finding, Place }
 import ./pixels { Resolution }
+import ./widths { MissingWidth }
 
 pub fn line(offset: Size, finding: Finding, resolution: Resolution) -> Text {
   claim ascii.is_plain_line(result.bytes)
@@ -36,6 +37,11 @@ pub fn verdict(page_count: Int) -> Text {
 
   noun = if page_count == 1 { "page" } else { "pages" }
   "ok: {page_count} {noun}, and every backpointer matches\n"
+}
+
+// The message for standard error, which names the character as the table has to.
+pub fn missing_width(offset: Size, missing: MissingWidth) -> Text {
+  "no width for {missing.font_name} {missing.code}, which is set at byte {offset}"
 }
 
 fn dpi_text(resolution: Resolution) -> Text {

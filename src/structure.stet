@@ -72,7 +72,7 @@ pub fn walk<E>(file: [u8], visit: fn(Size, Command) fails E) -> Int fails E | Da
   }
 }
 
-// Checks the frame alone, and returns the number of pages.
+// `walk` with nothing else to do, so that claims and tests can speak of the frame alone.
 pub fn check_frame(file: [u8]) -> Int fails Damage {
   claim if succeeds { is_linked(file) }
   claim if fails Damage { problem: :wrong_pointer(_, _, _), .. } { not is_linked(file) }

@@ -5,7 +5,7 @@ import ./commands { Command, Distance, Page, Postamble, Preamble, Rule, Trailer 
 import ./fonts { Font }
 import ./opcodes
 import ./pixels { Resolution, Scale }
-import ./widths { Widths }
+import ./widths { MissingWidth, Widths }
 
 // All that a push saves.
 pub spec data Registers { h: Int, v: Int, hh: Int, w: Int, x: Int, y: Int, z: Int }
@@ -17,11 +17,12 @@ pub spec data Machine {
   font: Font?,
   fonts: SpecMap<i32, Font>,
   page_number: Int,
+  is_placing: Bool,  // until a width is missing
 }
 
 pub spec data Point { h: Int, v: Int, hh: Int, vv: Int }
 
-// What one line of the report is about.
+// What one line of the report, or one message on a missing width, is about.
 pub spec type Item =
   | preamble(Preamble)
   | font(Font)
@@ -32,6 +33,7 @@ pub spec type Item =
   | special(Point, [u8])
   | postamble(Postamble)
   | trailer(Trailer)
+  | missing_width(MissingWidth)
 
 pub spec data Entry { offset: Int, item: Item }
 
@@ -52,7 +54,14 @@ pub spec fn scale_of(file: [u8], resolution: Resolution) -> Scale? {
 }
 
 pub spec fn start() -> Machine {
-  Machine { now: origin(), stack: [], font: none, fonts: SpecMap(), page_number: 0 }
+  Machine {
+    now: origin(),
+    stack: [],
+    font: none,
+    fonts: SpecMap(),
+    page_number: 0,
+    is_placing: true,
+  }
 }
 
 pub spec fn Machine.listing_from(
@@ -67,11 +76,23 @@ pub spec fn Machine.listing_from(
   if at < 0 or at >= file.size { return [] }
   command = opcodes.command_at(file, at)
   next = opcodes.next_command(file, at)
-  @entries(command, at, scale)
+  @entries(command, at, table, scale)
     + @after(command, table, scale).listing_from(file, next, table, scale)
 }
 
-pub spec fn Machine.entries(self, command: Command, offset: Int, scale: Scale) -> [Entry] {
+// The listing ends with the first missing width.
+pub spec fn Machine.entries(
+  self,
+  command: Command,
+  offset: Int,
+  table: Widths,
+  scale: Scale,
+) -> [Entry] {
+  if not @is_placing { return [] }
+  if @lacked_width(command, table) is some(missing) {
+    return [Entry { offset, item: :missing_width(missing) }]
+  }
+
   if @item(command, scale) is some(item) { [Entry { offset, item }] } else { [] }
 }
 
@@ -100,7 +121,9 @@ pub spec fn Machine.after(self, command: Command, table: Widths, scale: Scale) -
   opaque
 
   var next = self
+  if @lacked_width(command, table) is not none { return Machine { ..self, is_placing: false } }
   match command {
+    :character(_, _) | :rule(_, _) | :right(_) | :down(_) if not @is_placing => {}
     :character(code, :set) => if @font is some(font)
         and table.get(font.name, code) is some(fraction) {
       width = widths.as_tex_scales(fraction, font.size, 16)
@@ -145,14 +168,14 @@ pub spec fn Machine.after(self, command: Command, table: Widths, scale: Scale) -
   next
 }
 
-// Whether a command is sound in this state, and the table has any width that it needs. This leaves
-// out the checks on the file's frame and on the postamble.
+// Whether a command is sound in this state. This leaves out the checks on the file's frame and on
+// the postamble.
 pub spec fn Machine.can_run(self, command: Command, table: Widths, scale: Scale) -> Bool {
   next = @after(command, table, scale)
   match command {
-    :character(_, _) => @font is not none and not @lacks_width(command, table) and fits(next.now.h)
-    :rule(_, _) | :right(_) => fits(next.now.h)
-    :down(_) => fits(next.now.v)
+    :character(_, _) => @font is not none and (not next.is_placing or fits(next.now.h))
+    :rule(_, _) | :right(_) => not next.is_placing or fits(next.now.h)
+    :down(_) => not next.is_placing or fits(next.now.v)
     :push => next.stack.size <= 65_535
     :pop => not @stack.is_empty()
     :end_page => @stack.is_empty()
@@ -163,8 +186,15 @@ pub spec fn Machine.can_run(self, command: Command, table: Widths, scale: Scale)
   }
 }
 
-pub spec fn Machine.lacks_width(self, command: Command, table: Widths) -> Bool {
-  command is :character(code, :set) and @font is some(font) and table.get(font.name, code) is none
+// The width that a command needs and the table doesn't have.
+pub spec fn Machine.lacked_width(self, command: Command, table: Widths) -> MissingWidth? {
+  :character(code, :set) = command else return none
+  font = try @font
+  if table.get(font.name, code) is none {
+    MissingWidth { font_name: font.name, code }
+  } else {
+    none
+  }
 }
 
 spec fn fits(coordinate: Int) -> Bool { -(1 << 31) <= coordinate < 1 << 31 }

@@ -12,6 +12,9 @@ pub type FontSize = i32 where 0 < it < 1 << 27
 
 pub type Widths { by_font: Map<Text, Map<i32, Width>> }
 
+// A character that the table has no line for.
+pub data MissingWidth { font_name: Text, code: i32 }
+
 pub data BadLine { number: Int, mistake: Mistake }
 
 pub table Mistake | message: Str {
