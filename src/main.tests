@@ -54,12 +54,85 @@ test "a damaged file is listed as far as the damage" with scenarios {
   })
 }
 
-const no_width = "dvi-inspect: table: no width for cmr10 101, which is set at byte 92\n"
+fn no_width(font_name: Str, code: Int, offset: Int) -> Text {
+  "dvi-inspect: table: no width for {font_name} {code}, which is set at byte {offset}\n"
+}
 
-test "a missing width is named, and not guessed" with scenarios {
+// Returns the lines that name these of the example's codes, each with the byte where it's first
+// set.
+fn lacking(codes: [Int]) -> Text {
+  first_set = Map.of_pairs([
+    (72, 91),
+    (101, 92),
+    (108, 93),
+    (111, 95),
+    (119, 101),
+    (114, 106),
+    (100, 108),
+    (50, 186),
+  ])
+
+  codes.map(code => no_width("cmr10", code, first_set[code])).join("")
+}
+
+test "each missing width is named, and not guessed" with scenarios {
   with_files(hello, "cmr10 72 0.750002", () => {
-    expect run_command("in.dvi -w table")
-      == CommandResult { exit_code: 2, stdout: report_before(92), stderr: no_width }
+    expect run_command("in.dvi -w table") == CommandResult {
+      exit_code: 2,
+      stdout: report_before(92),
+      stderr: lacking([101, 108, 111, 119, 114, 100, 50]),
+    }
+  })
+}
+
+test "with an empty table, every width is named once" with scenarios {
+  with_files(hello, "", () => {
+    expect run_command("in.dvi -w table") == CommandResult {
+      exit_code: 2,
+      stdout: report_before(91),
+      stderr: lacking([72, 101, 108, 111, 119, 114, 100, 50]),
+    }
+  })
+}
+
+test "widths are named as far as the damage, and no further" with scenarios {
+  with_files(patched(hello, 96, [138]), "cmr10 72 0.750002", () => {
+    expect run_command("in.dvi -w table") == CommandResult {
+      exit_code: 1,
+      stdout: report_before(92),
+      stderr: lacking([101, 108, 111, 119, 114, 100])
+        + "dvi-inspect: in.dvi: damaged at byte 109: this pop has no push to match it\n",
+    }
+  })
+}
+
+test "damage in the postamble is told after every missing width" with scenarios {
+  with_files(patched(hello, 214, [0]), "", () => {
+    expect run_command("in.dvi -w table") == CommandResult {
+      exit_code: 1,
+      stdout: report_before(91),
+      stderr: lacking([72, 101, 108, 111, 119, 114, 100, 50])
+        + "dvi-inspect: in.dvi: damaged at byte 188: "
+        + "the postamble's stack depth is 0, but the pages need 1\n",
+    }
+  })
+}
+
+test "fonts of one name share a line, and neither a put nor a far move gets one" with scenarios {
+  fonts = font(0, "a", 655_360) + font(1, "a", 786_432) + font(2, "b", 655_360)
+  file = dvi([hex("ab 41 ac 41 85 42 ad 41 92 7fffffff 92 7fffffff")], fonts)
+  with_files(file, "", () => {
+    run = run_command("in.dvi -w table")
+    expect run.exit_code == 2 and run.stderr == no_width("a", 65, 112) + no_width("b", 65, 118)
+    expect run.stdout.lines().size == 5
+    expect run.stdout.ends_with("\n66: page 1 counts=1 previous=-1\n")
+
+    scenarios.write_file("table", "a 65 0.5\nb 65 0.5")
+    filled = run_command("in.dvi -w table")
+    expect filled.exit_code == 1
+    expect filled.stderr
+      == "dvi-inspect: in.dvi: damaged at byte 119: "
+        + "this moves to a position that doesn't fit in 32 bits\n"
   })
 }
 
@@ -68,7 +141,7 @@ test "a missing width doesn't hide a wrong backpointer" with scenarios {
     expect run_command("in.dvi -w table") == CommandResult {
       exit_code: 1,
       stdout: report_before(92),
-      stderr: no_width
+      stderr: lacking([101, 108, 111, 119, 114, 100])
         + "dvi-inspect: in.dvi: damaged at byte 120: "
         + "this page's backpointer is 21, but the previous page starts at byte 20\n",
     }
