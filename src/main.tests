@@ -308,6 +308,27 @@ test "a missing width is named as the table has to give it, however odd the name
   })
 }
 
+type FontName = List<u8> where it.size <= 255
+
+test "a line for each width that's named completes the table" (
+  names: [FontName; 2],
+  characters: List<(Bit, i32)>,
+) with scenarios {
+  page = characters.flat_map(((index, code)) => concat([[u8(171 + index), 131], number(code)]))
+  with_files(dvi([page], font(0, names[0], 1) + font(1, names[1], 2)), "", () => {
+    var table = ""
+    for line in run_command("in.dvi -w table").stderr.lines() {
+      character = line.trim_prefix("dvi-inspect: table: no width for ").cut_text(", which").0
+      table.add("{character} 0.5\n")
+    }
+
+    // A table that gave a character twice would be refused.
+    scenarios.write_file("table", table)
+    filled = run_command("in.dvi -w table")
+    expect filled.exit_code == 0 and filled.stderr == ""
+  })
+}
+
 test "a bad table, file name or option exits with 2" with scenarios {
   (arguments, message) = each(
     ("in.dvi -w table", "table: line 2: expected a font name, a character code and a width"),

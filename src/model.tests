@@ -1,6 +1,6 @@
 // Compares the whole listing of generated pages with a plain model of the spec. The model writes
 // each command's bytes and works out its effect, and calls none of the program's code.
-import ./inspector
+import ./inspector { IncompleteTable }
 import ./pixels { Resolution }
 import ./report
 import ./sample_files { dvi, font, hex, number }
@@ -42,6 +42,8 @@ type Model {
   dpi: Int,
   start: Int,  // the offset of the page's body
   defined: Set<Int>,
+  lacking: Set<Text>,  // the table's lines that are left out, such as "f 0"
+  named: Set<Text>,
   body: List<u8> = [171],
   font: Int = 0,
   now: Registers = Registers {},
@@ -64,6 +66,7 @@ fn Model.round(self, length: Int) -> Int {
 fn Model.round_up(self, length: Int) -> Int { -(@scaled(-length).floor_div(units_per_100_inches)) }
 
 fn Model.list(edit self, kind: Str, details: Str) {
+  if not @named.is_empty() { return }
   place = "h={@now.h} v={@now.v} hh={@now.hh} vv={@round(@now.v)}"
   @lines.push("{@start + @body.size}:   {kind} {place} {details}\n")
 }
@@ -82,6 +85,11 @@ fn Model.move(edit self, is_down: Bool, length: Int) {
 fn Model.run(edit self, step: Step) {
   match step {
     :character(code, is_put) => {
+      character = "{fonts[@font].name} {code}"
+      if not is_put and @lacking.has(character) and @named.add(character) {
+        @lines.push("no width for {character}, which is set at byte {@start + @body.size}")
+      }
+
       @list("char", "font={@font} name={fonts[@font].name} code={code}")
       @body.extend(if is_put { number(133, 1) + number(code, 1) } else { number(code, 1) })
       if is_put { return }
@@ -141,15 +149,32 @@ fn Model.run(edit self, step: Step) {
 }
 
 test "every mark lands where a plain model says" (pages: List<List<Step>>, dpi: Dpi) {
+  compare_with_model(pages, dpi, Set())
+}
+
+test "with part of a table, the marks stop and the widths are named as the model says" (
+  pages: List<List<Step>>,
+  dpi: Dpi,
+  left_out: List<(Pick, Pick)>,
+) {
+  compare_with_model(
+    pages,
+    dpi,
+    Set.of(left_out.map(((pick, code)) => "{fonts[pick].name} {code}")),
+  )
+}
+
+fn compare_with_model(pages: [List<Step>], dpi: Dpi, lacking: Set<Text>) {
   var bodies = List<List<u8>>(), expected = List<Text>(), offset = 15 + definition(0).size
-  var defined = Set.of([0]), max_depth = 0
+  var defined = Set.of([0]), named = Set<Text>(), max_depth = 0
   for steps in pages {
-    var model = Model { dpi, start: offset + 45, defined }
+    var model = Model { dpi, start: offset + 45, defined, lacking, named }
     for step in steps { model.run(step) }
     while not model.stack.is_empty() { model.run(:pop) }
     model.run(:character(0, true))
     offset += model.body.size + 46
     defined = model.defined
+    named = model.named
     max_depth = max(max_depth, model.max_depth)
     bodies.push(model.body)
     expected.append(model.lines)
@@ -157,15 +182,20 @@ test "every mark lands where a plain model says" (pages: List<List<Step>>, dpi: 
 
   late_fonts = definition(1) + definition(2)
   file = dvi(bodies, definition(0), max_depth, magnification, late_fonts: late_fonts)
+  table = widths.parse(width_table.lines().filter(line => not lacking.has(line[..3])).join("\n"))
   resolution = Resolution.units(1000 * dpi)
   var listed = List<Text>()
-  page_count = inspector.inspect(file, widths.parse(width_table), resolution, (at, notice) => {
-    if notice is :finding(finding)
-        and finding is :character(_, _, _) | :rule(_, _, _) | :special(_, _) {
-      listed.push(report.line(at, finding, resolution))
+  page_count: Int? = inspector.inspect(file, table, resolution, (at, notice) => {
+    match notice {
+      :finding(finding) => if finding is :character(_, _, _) | :rule(_, _, _) | :special(_, _) {
+        listed.push(report.line(at, finding, resolution))
+      }
+      :missing_width(missing) => listed.push(report.missing_width(at, missing))
     }
-  })
+  }) catch IncompleteTable {} {
+    none
+  }
 
-  expect page_count == pages.size
+  expect page_count == if named.is_empty() { pages.size } else { none }
   expect listed == expected
 }
