@@ -22,7 +22,8 @@
 3. Within a word, the pixel position advances by each character's rounded width. A large move puts
    it back at the exact position, rounded.
 4. A pop puts me back just where the push was, in file units and in pixels.
-5. A width is never guessed. If my table lacks one, I'm told which.
+5. A width is never guessed. If I add a line to my table for each width that a run names, the next
+   run lacks none. No width is named twice, and none that my table has.
 6. No file, however damaged, crashes or hangs the command or sends control codes to my terminal.
    I'm told the byte where the damage is.
 7. Whatever my table lacks, I'm told of the same damage at the same byte, unless a position leaves

@@ -31,8 +31,12 @@ line. The check goes on, to the end of the file or to the first damage, so `--wi
 find damage without any table. But from that character on, no position is checked against the 32-bit
 range, across or down, on that page or a later one.
 
-The missing width is named on standard error. Any damage is told after it, and the exit code is then
-1, and otherwise 2.
+Standard error names every width that's missing up to there, however many there are:
+
+    dvi-inspect: table: no width for cmr10 72, which is set at byte 91
+
+Each font name and code is named once, with the byte where it's first set, in the order of those
+bytes. Any damage is told after those lines, and the exit code is then 1. Otherwise it's 2.
 
 ## The report
 Each line begins with its command's byte offset. These are from [the example](examples/hello.out):

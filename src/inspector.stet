@@ -2,6 +2,7 @@
 import ./commands { Advance, Command, Page, Postamble, Preamble, Rule, Trailer }
 import ./damage { Damage, Problem }
 import ./fonts { Font, Fonts }
+import ./gaps { Gaps }
 import ./linking
 import ./opcodes
 import ./pen { Pen }
@@ -34,7 +35,8 @@ pub type Notice = finding(Finding) | missing_width(MissingWidth)
 pub data IncompleteTable {}
 
 // Passes each notice and its offset to `tell`, in order, until the file ends or is found damaged.
-// The findings stop at the first missing width, but the check goes on. Returns the number of pages.
+// The findings stop at the first missing width, but the check goes on, and passes on each missing
+// width once. Returns the number of pages.
 pub fn inspect<E>(
   file: [u8],
   table: Widths,
@@ -84,7 +86,7 @@ fn list_findings<E>(
     }
   })
 
-  if not inspector.is_placing { fail IncompleteTable {} }
+  if not inspector.is_placing() { fail IncompleteTable {} }
   page_count
 }
 
@@ -95,9 +97,7 @@ type Inspector {
   font: Font? = none,  // the one that's selected, which a push doesn't save
   page_number: Int = 0,
   max_depth: u16 = 0,  // The postamble has 16 bits for this.
-
-  // From the first missing width on, the pen doesn't move, and only its depth means anything.
-  is_placing: Bool = true,
+  gaps: Gaps = Gaps(),
 }
 
 fn Inspector.new(file: [u8], resolution: Resolution) -> Inspector fails Damage {
@@ -110,6 +110,9 @@ fn Inspector.new(file: [u8], resolution: Resolution) -> Inspector fails Damage {
   (preamble, _) = structure.read_preamble(file)
   Inspector { scale: Scale(preamble.units, resolution) }
 }
+
+// From the first missing width on, the pen doesn't move, and only its depth means anything.
+fn Inspector.is_placing(self) -> Bool { @gaps.is_empty() }
 
 // Runs the command at `offset`, and places any damage there. Only the claims read `file`.
 fn Inspector.step(edit self, file: [u8], offset: Size, command: Command, table: Widths) -> Notice? {
@@ -132,15 +135,15 @@ fn Inspector.step(edit self, file: [u8], offset: Size, command: Command, table: 
   finding = @run(command, table) catch e {
     match e {
       Problem(problem) => fail Damage { offset, problem }
-      MissingWidth(missing) => {
-        if not @is_placing { return none }
-        @is_placing = false
-        return :missing_width(missing)
+      MissingWidth(missing) => return if @gaps.add(missing) {
+        :missing_width(missing)
+      } else {
+        none
       }
     }
   }
 
-  if @is_placing { :finding(try finding) } else { none }
+  if @is_placing() { :finding(try finding) } else { none }
 }
 
 fn Inspector.run(edit self, command: Command, table: Widths) -> Finding? {
@@ -148,7 +151,7 @@ fn Inspector.run(edit self, command: Command, table: Widths) -> Finding? {
     identical(@machine(), (old self).machine().after(command, table, @scale))
   }
 
-  claim if succeeds and @is_placing {
+  claim if succeeds and @is_placing() {
     item = (old self).machine().item(command, @scale)
     if result is some(finding) { item == finding.as_item() } else { item is none }
   }
@@ -164,7 +167,7 @@ fn Inspector.run(edit self, command: Command, table: Widths) -> Finding? {
   claim @scale == old @scale
 
   match command {
-    :rule(_, _) | :right(_) | :down(_) if not @is_placing => {}
+    :rule(_, _) | :right(_) | :down(_) if not @is_placing() => {}
     :character(code, advance) => return @typeset_character(code, advance, table)
     :rule(rule, advance) => return @typeset_rule(rule, advance)
     :right(distance) => @pen.position.move_right(distance, @font?.size else 0, @scale)
@@ -209,7 +212,7 @@ fn Inspector.typeset_character(edit self, code: i32, advance: Advance, table: Wi
   place = @place()
   if advance == :set {
     width = table.get(font.name, code) else fail MissingWidth { font_name: font.name, code }
-    if @is_placing {
+    if @is_placing() {
       @pen.position.pass_character(widths.in_file_units(width, font.size), @scale)
     }
   }
@@ -240,7 +243,7 @@ spec fn Inspector.machine(self) -> Machine {
     font: @font,
     fonts: @fonts.defined(),
     page_number: @page_number,
-    is_placing: @is_placing,
+    named: @gaps.found,
   }
 }
 

@@ -11,13 +11,14 @@ import ./widths { MissingWidth, Widths }
 pub spec data Registers { h: Int, v: Int, hh: Int, w: Int, x: Int, y: Int, z: Int }
 
 // The state between two commands. `font` is the one that's selected, and `fonts` those defined.
+// `named` has the widths that have been missing so far.
 pub spec data Machine {
   now: Registers,
   stack: List<Registers>,
   font: Font?,
   fonts: SpecMap<i32, Font>,
   page_number: Int,
-  is_placing: Bool,  // until a width is missing
+  named: List<MissingWidth>,
 }
 
 pub spec data Point { h: Int, v: Int, hh: Int, vv: Int }
@@ -54,14 +55,7 @@ pub spec fn scale_of(file: [u8], resolution: Resolution) -> Scale? {
 }
 
 pub spec fn start() -> Machine {
-  Machine {
-    now: origin(),
-    stack: [],
-    font: none,
-    fonts: SpecMap(),
-    page_number: 0,
-    is_placing: true,
-  }
+  Machine { now: origin(), stack: [], font: none, fonts: SpecMap(), page_number: 0, named: [] }
 }
 
 pub spec fn Machine.listing_from(
@@ -80,7 +74,7 @@ pub spec fn Machine.listing_from(
     + @after(command, table, scale).listing_from(file, next, table, scale)
 }
 
-// The listing ends with the first missing width.
+// A missing width is named where it's first needed, and nothing else is listed after one.
 pub spec fn Machine.entries(
   self,
   command: Command,
@@ -88,11 +82,11 @@ pub spec fn Machine.entries(
   table: Widths,
   scale: Scale,
 ) -> [Entry] {
-  if not @is_placing { return [] }
   if @lacked_width(command, table) is some(missing) {
-    return [Entry { offset, item: :missing_width(missing) }]
+    return if @named.has(missing) { [] } else { [Entry { offset, item: :missing_width(missing) }] }
   }
 
+  if not @is_placing() { return [] }
   if @item(command, scale) is some(item) { [Entry { offset, item }] } else { [] }
 }
 
@@ -121,9 +115,12 @@ pub spec fn Machine.after(self, command: Command, table: Widths, scale: Scale) -
   opaque
 
   var next = self
-  if @lacked_width(command, table) is not none { return Machine { ..self, is_placing: false } }
+  if @lacked_width(command, table) is some(missing) and not @named.has(missing) {
+    next.named = @named + [missing]
+  }
+
   match command {
-    :character(_, _) | :rule(_, _) | :right(_) | :down(_) if not @is_placing => {}
+    :character(_, _) | :rule(_, _) | :right(_) | :down(_) if not @is_placing() => {}
     :character(code, :set) => if @font is some(font)
         and table.get(font.name, code) is some(fraction) {
       width = widths.as_tex_scales(fraction, font.size, 16)
@@ -173,9 +170,9 @@ pub spec fn Machine.after(self, command: Command, table: Widths, scale: Scale) -
 pub spec fn Machine.can_run(self, command: Command, table: Widths, scale: Scale) -> Bool {
   next = @after(command, table, scale)
   match command {
-    :character(_, _) => @font is not none and (not next.is_placing or fits(next.now.h))
-    :rule(_, _) | :right(_) => not next.is_placing or fits(next.now.h)
-    :down(_) => not next.is_placing or fits(next.now.v)
+    :character(_, _) => @font is not none and (not next.is_placing() or fits(next.now.h))
+    :rule(_, _) | :right(_) => not next.is_placing() or fits(next.now.h)
+    :down(_) => not next.is_placing() or fits(next.now.v)
     :push => next.stack.size <= 65_535
     :pop => not @stack.is_empty()
     :end_page => @stack.is_empty()
@@ -185,6 +182,9 @@ pub spec fn Machine.can_run(self, command: Command, table: Widths, scale: Scale)
     else => true
   }
 }
+
+// No position is known once a width has been missing.
+pub spec fn Machine.is_placing(self) -> Bool { @named.is_empty() }
 
 // The width that a command needs and the table doesn't have.
 pub spec fn Machine.lacked_width(self, command: Command, table: Widths) -> MissingWidth? {
