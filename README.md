@@ -86,20 +86,24 @@ bytes: [linking](src/linking.stet), [opcodes](src/opcodes.stet) and
   all match, none is blamed.
 - **The listing.** Every page, font, character, rule and special is found once, in order, with its
   offset and its operands. Each mark has the font and the position, in file units and in pixels,
-  that the commands before it give by the rules in "Pixels". If the listing stops early, it's right
-  as far as it goes. Passing each one on to the report, and turning it into text, are only tested.
+  that the commands before it give by the rules in "Pixels". The listing only stops early at damage
+  or at a missing width, and has all that comes before it. Passing each one on to the report, and
+  turning it into text, are only tested.
 - **Push and pop.** A pop restores the position, the pixel position and the four stored spacings
   that its push saved, whatever the page does between the two.
 - **Pixels.** The scale follows from the file's units and the resolution, rounding is exact, and a
   width is scaled to a font's size as TeX does it. No character, rule or move takes `hh` more than
   one pixel further from `h` rounded.
-- **Widths.** A character that's set moves by the width that's found in the table. If none is found,
-  the listing stops with that font's name and that code, and a width that is found is never called
-  missing. Reading the table, spelling a font's name and looking it up are only tested.
+- **Widths.** A character that's set moves by the width that's found in the table. Reading the
+  table, spelling a font's name and looking it up are only tested.
+- **Missing widths.** Nothing is listed from the first character whose width isn't found. Each
+  missing width that's needed before any damage is named once, where it's first set, and no other
+  is. With a table that has those too, [none is missing](src/missing_rules.stet) up to that point.
+  Passing each one on to standard error, and turning it into text, are only tested.
 - **Refusals.** Once a command on a page has been read and found in its right section, it's refused
-  just when it has no font or width, leaves the 32-bit range, unbalances or overfills the stack,
-  selects an undefined font, or defines one wrongly. That damage is placed at that command, and no
-  damage is placed beyond the file's end.
+  just when it has no font, unbalances or overfills the stack, selects an undefined font, defines
+  one wrongly, or leaves the 32-bit range before any width is missing. That damage is placed at that
+  command, and no damage is placed beyond the file's end.
 - **The terminal.** Each line of the report, and each description of damage, is printable ASCII.
 - **Lost output.** If a write of the report fails, the exit code isn't 0 or 1.
 - **No crash or hang.** Neither file is read beyond 2 GiB. The check of a file's sections and
@@ -113,10 +117,12 @@ bytes: [linking](src/linking.stet), [opcodes](src/opcodes.stet) and
 - That a sound file is accepted, beyond "Refusals", and that the other kinds of damage are found:
   commands that are cut short or misplaced, the preamble, the postamble's totals and fonts, and the
   padding.
+- That a whole run tells of the same damage, in the same words, whatever the table lacks.
 - The wording and layout of the report and the messages, the exact offset of the other kinds of
   damage, the escapes in the other messages, and the choice between exit codes 1 and 2.
 
-The tests compare generated pages with a plain model, try each opcode in each section, change each
-byte of the example in every way, and list a book of three million characters. Their files were all
-assembled by hand or by the tests, and none was written by TeX. So a misreading of the format that
-the code, the claims and the tests all share would go unnoticed.
+The tests compare generated pages and tables with a plain model, try each opcode in each section,
+change each byte of the example in every way, list a book of three million characters, and name a
+million missing widths. Their files were all assembled by hand or by the tests, and none was written
+by TeX. So a misreading of the format that the code, the claims and the tests all share would go
+unnoticed.

@@ -61,9 +61,6 @@ fn list_findings<E>(
   claim if succeeds { linking.is_linked(file) }
   claim if fails Damage { problem: :wrong_pointer(_, _, _), .. } { not linking.is_linked(file) }
   claim if fails Damage(damage) { 0 <= damage.offset <= file.size }
-  claim every entry in transcript.entries {
-    if entry.item is :missing_width(missing) { table.get(missing.font_name, missing.code) is none }
-  }
 
   // All that's listed is right and in order, even if damage is found later, and nothing is left
   // out.
@@ -72,11 +69,23 @@ fn list_findings<E>(
     transcript.entries == typesetting.listing(file, table, resolution)
   }
 
+  // Damage hides nothing that comes before it.
+  claim if fails Damage(damage) {
+    every index, entry in typesetting.listing(file, table, resolution) {
+      index < transcript.entries.size or entry.offset >= damage.offset
+    }
+  }
+
+  // The file is only called sound if no width is missing, and the table only blamed if one is.
+  claim if succeeds { not transcript.names_a_width() }
+  claim if fails IncompleteTable {} { transcript.names_a_width() }
+
   var inspector = Inspector(file, resolution)
   spec whole = typesetting.listing(file, table, resolution)
   spec var next = 0  // where the walk's next command starts
   page_count = structure.walk(file, (offset, command) => {
     invariant transcript.entries + inspector.yet_to_list(file, next, table) == whole
+    invariant inspector.is_placing() == not transcript.names_a_width()
 
     prove offset == next
     prove offset < file.size and command == opcodes.command_at(file, offset)
@@ -128,6 +137,10 @@ fn Inspector.step(edit self, file: [u8], offset: Size, command: Command, table: 
 
   claim if fails Damage(damage) {
     damage.offset == offset and damage.problem is not :wrong_pointer(_, _, _)
+  }
+
+  claim if succeeds {
+    @is_placing() == ((old self).is_placing() and result is not some(:missing_width(_)))
   }
 
   claim terminates
@@ -252,6 +265,7 @@ spec fn Inspector.yet_to_list(self, file: [u8], at: Int, table: Widths) -> [Entr
   opaque
 
   claim if at == file.size { result.is_empty() }
+  claim every entry in result { entry.offset >= at }
 
   @machine().listing_from(file, at, table, @scale)
 }

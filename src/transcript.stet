@@ -6,6 +6,10 @@ pub type Transcript { pub readonly entries: ProofOnly<List<Entry>> = proof_only(
 
 pub fn Transcript.new() -> Transcript { Transcript {} }
 
+pub spec fn Transcript.names_a_width(self) -> Bool {
+  any entry in @entries { entry.item is :missing_width(_) }
+}
+
 // Passing a notice on is the only way to add it to the record.
 pub fn Transcript.pass_on<E>(
   edit self,

@@ -66,6 +66,7 @@ pub spec fn Machine.listing_from(
   scale: Scale,
 ) -> [Entry] {
   decreases max(file.size - at, 0)
+  claim every entry in result { entry.offset >= at }
 
   if at < 0 or at >= file.size { return [] }
   command = opcodes.command_at(file, at)
