@@ -1,19 +1,7 @@
 # Notes
 
 ## Open questions about the spec
-- **Should drift be capped?** The spec has the pixel position advance by rounded widths and realign
-  at large moves, and nothing else. Knuth's DVItype also pulls it back when it's more than two
-  pixels from the exact one. We follow the spec, so a long word may drift further than that. In
-  a real TeX file at 600 dpi, 3 of 9,421 characters did, by one pixel more.
-- **Should the vertical pixel position be tracked too?** The spec tracks only the horizontal one, so
-  the vertical one is always the exact position, rounded. DVItype tracks both, and in that
-  file dvips put 1 of 334 runs of text a pixel higher than we do.
-- **Should a table that's too wide be noticed?** Widths given in points, as 7.5 for 0.75, are
-  accepted. The positions are then wrong with no warning, and a very long line can leave the 32-bit
-  range, so that a sound file is called damaged. We could warn when a mark lands beyond the
-  postamble's page width, but sound files do that too.
-- **Is 2 GiB enough?** The spec gives no limit. A longer file is refused, so that an endless one
-  can't use up the memory. Listing it up to its first fault would mean reading it in pieces.
+None.
 
 ## Rules that must always hold
 1. A file is never called sound unless each backpointer gives the byte where that page really
@@ -39,8 +27,6 @@
 - The trailer has to point to the postamble, and be followed only by four or more bytes of 223.
 - A font has to be defined before it's selected, and may be defined again only in the same way.
 - A file with no pages is sound.
-- A file whose first byte isn't a preamble's is refused at once, whatever its size, and before the
-  table is read.
 - A character that's put, and not set, doesn't move the position, so it needs no width.
 - A code above 255 needs its own line in the table. DVItype would use the width of its lowest byte.
 - A table that gives one character twice is refused, even if the widths agree.

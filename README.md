@@ -13,7 +13,9 @@ pixels, and checks the backpointers that link its pages.
 | 2 | An option or the table is wrong, a width is missing, or reading or writing failed. |
 
 If the report can't be written, the code is 2, even if damage was found too. Both files are held in
-memory, and one that's over 2 GiB, which is as far as a backpointer can reach, is refused with 2.
+memory, and one that's over 2 GiB, which is as far as a backpointer can reach, is refused with 2. A
+file whose first byte isn't a preamble's is refused at once with 1, whatever its size, and before
+the table is read.
 
 Damage is reported on standard error, with the offset of the command at fault:
 
@@ -25,6 +27,9 @@ as a fraction of the font's size. That's the `CHARWD` that `tftopl` prints, so o
 font at every size. `#` starts a comment.
 
     cmr10  72  0.750002  # H
+
+The table is trusted. If its widths are given in points, as 7.5 for 0.75, the positions are wrong
+with no warning, and a sound file can be blamed for leaving the 32-bit range.
 
 The listing stops just before the first character that's set and has no width, and has no `ok:`
 line. The check goes on, to the end of the file or to the first damage, so `--widths /dev/null` will
@@ -65,6 +70,7 @@ file's magnification applies too. Lengths round to the nearest pixel, with halve
   left, sets `hh` to `h` rounded. A smaller move adds its own rounded length. With no font
   selected, every move realigns.
 - A push saves `h` and `hh`, and a pop restores both without rounding again.
+- Drift isn't capped, so in a long word `hh` can be several pixels from `h` rounded.
 - `vv` is always `v` rounded.
 
 ## What's left out
