@@ -9,7 +9,7 @@ pixels, and checks the backpointers that link its pages.
 | Exit code | Meaning |
 |-|-|
 | 0 | The file is sound, and the report ends with an `ok:` line. |
-| 1 | The file is damaged, or isn't DVI version 2. It's listed up to the first fault. |
+| 1 | The file is damaged, or isn't DVI version 2. It's listed up to the first fault or missing width. |
 | 2 | An option or the table is wrong, a width is missing, or reading or writing failed. |
 
 If the report can't be written, the code is 2, even if damage was found too. Both files are held in
