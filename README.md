@@ -36,7 +36,7 @@ line. The check goes on, to the end of the file or to the first damage, so `--wi
 find damage without any table. But from that character on, no position is checked against the 32-bit
 range, across or down, on that page or a later one.
 
-Standard error names every width that's missing up to there, however many there are:
+Standard error names every width that's missing as far as the check goes, however many there are:
 
     dvi-inspect: table: no width for cmr10 72, which is set at byte 91
 
@@ -103,9 +103,10 @@ bytes: [linking](src/linking.stet), [opcodes](src/opcodes.stet) and
 - **Widths.** A character that's set moves by the width that's found in the table. Reading the
   table, spelling a font's name and looking it up are only tested.
 - **Missing widths.** Nothing is listed from the first character whose width isn't found. Each
-  missing width that's needed before any damage is named once, where it's first set, and no other
-  is. With a table that has those too, [none is missing](src/missing_rules.stet) up to that point.
-  Passing each one on to standard error, and turning it into text, are only tested.
+  missing width that's needed before any damage is named once, where it's first set, and none that
+  the table has. With a table that has those too, [none is missing](src/missing_rules.stet) up to
+  that point. Passing each one on to standard error, turning it into text, and naming none from
+  beyond the damage are only tested.
 - **Refusals.** Once a command on a page has been read and found in its right section, it's refused
   just when it has no font, unbalances or overfills the stack, selects an undefined font, defines
   one wrongly, or leaves the 32-bit range before any width is missing. That damage is placed at that
