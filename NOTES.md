@@ -6,17 +6,20 @@ None.
 ## Rules that must always hold
 1. A file is never called sound unless each backpointer gives the byte where that page really
    starts, and a file whose backpointers are right is never blamed for them.
-2. Every character and rule is listed once, in order, at the exact position that its commands give.
+2. Every character and rule that I ask for is listed once, in order, at the exact position that its
+   commands give.
 3. Within a word, the pixel position advances by each character's rounded width. A large move puts
    it back at the exact position, rounded.
 4. A pop puts me back just where the push was, in file units and in pixels.
 5. A width is never guessed. If I add a line to my table for each width that a run names, the next
-   run lacks none. No width is named twice, and none that my table has.
+   run on those pages lacks none. No width is named twice, and none that my table has.
 6. No file, however damaged, crashes or hangs the command or sends control codes to my terminal.
    I'm told the byte where the damage is.
-7. Whatever my table lacks, I'm told of the same damage at the same byte, unless a position leaves
-   the 32-bit range.
+7. Whatever my table lacks, and whatever I choose, I'm told of the same damage at the same byte,
+   unless a position leaves the 32-bit range.
 8. Nothing is listed at a position that depends on a missing width.
+9. For a sound file, every line of a narrowed report but `listed:` is a line of the full report,
+   unchanged and in the same order, and none that I asked for is left out.
 
 ## Other rules
 - Besides a wrong pointer, these are damage: a command that's cut short, undefined or in the wrong
@@ -32,3 +35,8 @@ None.
 - A table that gives one character twice is refused, even if the widths agree.
 - Names, comments and specials are printed in ASCII, with escapes such as `\x1b`. In a font's name a
   space is `\x20` and `#` is `\x23`, and an empty name is `""`.
+- A number in `--pages`, `--counts` or `--region` may have leading zeros, but no `+` and no spaces.
+- In `--find`, an escape's `x` is lower case, and a space inside an escape is refused. `\x20` isn't
+  ignored: it finds code 32. A character whose code is above 255 or below 0 matches nothing.
+- The argument after `--find` is its text, even if it begins with a dash.
+- A table that's given with `--pages none` is still read, and refused if it's wrong.
