@@ -5,6 +5,7 @@ import ./fonts { Font, Fonts }
 import ./gaps { Gaps }
 import ./linking
 import ./opcodes
+import ./page_choice { PageChoice }
 import ./pen { Pen }
 import ./pixels { Pixels, Resolution, Scale }
 import ./structure
@@ -36,17 +37,19 @@ pub data IncompleteTable {}
 
 // Passes each notice and its offset to `tell`, in order, until the file ends or is found damaged.
 // The findings stop at the first missing width, but the check goes on, and passes on each missing
-// width once. Returns the number of pages.
+// width once. A page that isn't chosen is checked too, but needs no widths, and only its fonts are
+// passed on. Returns the number of pages, chosen or not.
 pub fn inspect<E>(
   file: [u8],
   table: Widths,
   resolution: Resolution,
+  choice: PageChoice,
   tell: fn(Size, Notice) fails E,
 ) -> Int fails E | Damage | IncompleteTable {
   claim if succeeds { linking.is_linked(file) }
 
   var transcript = Transcript()
-  list_findings(file, table, resolution, edit transcript, tell)
+  list_findings(file, table, resolution, choice, edit transcript, tell)
 }
 
 // This is `inspect` with a transcript, so that its claims can say what has been listed.
@@ -54,6 +57,7 @@ fn list_findings<E>(
   file: [u8],
   table: Widths,
   resolution: Resolution,
+  choice: PageChoice,
   edit transcript: Transcript,
   tell: fn(Size, Notice) fails E,
 ) -> Int fails E | Damage | IncompleteTable {
@@ -64,14 +68,14 @@ fn list_findings<E>(
 
   // All that's listed is right and in order, even if damage is found later, and nothing is left
   // out.
-  claim transcript.entries.is_prefix_of(typesetting.listing(file, table, resolution))
+  claim transcript.entries.is_prefix_of(typesetting.listing(file, table, resolution, choice))
   claim if succeeds or fails IncompleteTable {} {
-    transcript.entries == typesetting.listing(file, table, resolution)
+    transcript.entries == typesetting.listing(file, table, resolution, choice)
   }
 
   // Damage hides nothing that comes before it.
   claim if fails Damage(damage) {
-    every index, entry in typesetting.listing(file, table, resolution) {
+    every index, entry in typesetting.listing(file, table, resolution, choice) {
       index < transcript.entries.size or entry.offset >= damage.offset
     }
   }
@@ -80,12 +84,12 @@ fn list_findings<E>(
   claim if succeeds { not transcript.names_a_width() }
   claim if fails IncompleteTable {} { transcript.names_a_width() }
 
-  var inspector = Inspector(file, resolution)
-  spec whole = typesetting.listing(file, table, resolution)
+  var inspector = Inspector(file, resolution, choice)
+  spec whole = typesetting.listing(file, table, resolution, choice)
   spec var next = 0  // where the walk's next command starts
   page_count = structure.walk(file, (offset, command) => {
     invariant transcript.entries + inspector.yet_to_list(file, next, table) == whole
-    invariant inspector.is_placing() == not transcript.names_a_width()
+    invariant inspector.is_listing() == not transcript.names_a_width()
 
     prove offset == next
     prove offset < file.size and command == opcodes.command_at(file, offset)
@@ -95,33 +99,38 @@ fn list_findings<E>(
     }
   })
 
-  if not inspector.is_placing() { fail IncompleteTable {} }
+  if not inspector.is_listing() { fail IncompleteTable {} }
   page_count
 }
 
 type Inspector {
   scale: Scale,
+  choice: PageChoice,
   fonts: Fonts = Fonts(),
   pen: Pen = Pen(),
   font: Font? = none,  // the one that's selected, which a push doesn't save
   page_number: Int = 0,
-  max_depth: u16 = 0,  // The postamble has 16 bits for this.
+  is_chosen: Bool = true,  // whether the latest page is
+  max_depth: u16 = 0,      // The postamble has 16 bits for this.
   gaps: Gaps = Gaps(),
 }
 
-fn Inspector.new(file: [u8], resolution: Resolution) -> Inspector fails Damage {
+fn Inspector.new(file: [u8], resolution: Resolution, choice: PageChoice) -> Inspector fails Damage {
   claim if succeeds {
     every table: Widths {
-      result.yet_to_list(file, 0, table) == typesetting.listing(file, table, resolution)
+      result.yet_to_list(file, 0, table) == typesetting.listing(file, table, resolution, choice)
     }
   }
 
   (preamble, _) = structure.read_preamble(file)
-  Inspector { scale: Scale(preamble.units, resolution) }
+  Inspector { scale: Scale(preamble.units, resolution), choice }
 }
 
-// From the first missing width on, the pen doesn't move, and only its depth means anything.
-fn Inspector.is_placing(self) -> Bool { @gaps.is_empty() }
+fn Inspector.is_listing(self) -> Bool { @gaps.is_empty() }
+
+// On a page that isn't chosen, and from the first missing width on, the pen doesn't move, and only
+// its depth means anything.
+fn Inspector.is_placing(self) -> Bool { @is_chosen and @is_listing() }
 
 // Runs the command at `offset`, and places any damage there. Only the claims read `file`.
 fn Inspector.step(edit self, file: [u8], offset: Size, command: Command, table: Widths) -> Notice? {
@@ -140,7 +149,7 @@ fn Inspector.step(edit self, file: [u8], offset: Size, command: Command, table: 
   }
 
   claim if succeeds {
-    @is_placing() == ((old self).is_placing() and result is not some(:missing_width(_)))
+    @is_listing() == ((old self).is_listing() and result is not some(:missing_width(_)))
   }
 
   claim terminates
@@ -156,7 +165,7 @@ fn Inspector.step(edit self, file: [u8], offset: Size, command: Command, table: 
     }
   }
 
-  if @is_placing() { :finding(try finding) } else { none }
+  if @is_listing() { :finding(try finding) } else { none }
 }
 
 fn Inspector.run(edit self, command: Command, table: Widths) -> Finding? {
@@ -164,7 +173,7 @@ fn Inspector.run(edit self, command: Command, table: Widths) -> Finding? {
     identical(@machine(), (old self).machine().after(command, table, @scale))
   }
 
-  claim if succeeds and @is_placing() {
+  claim if succeeds and @is_listing() {
     item = (old self).machine().item(command, @scale)
     if result is some(finding) { item == finding.as_item() } else { item is none }
   }
@@ -180,7 +189,7 @@ fn Inspector.run(edit self, command: Command, table: Widths) -> Finding? {
   claim @scale == old @scale
 
   match command {
-    :rule(_, _) | :right(_) | :down(_) if not @is_placing() => {}
+    :rule(_, _) | :special(_) | :right(_) | :down(_) if not @is_placing() => {}
     :character(code, advance) => return @typeset_character(code, advance, table)
     :rule(rule, advance) => return @typeset_rule(rule, advance)
     :right(distance) => @pen.position.move_right(distance, @font?.size else 0, @scale)
@@ -199,7 +208,8 @@ fn Inspector.run(edit self, command: Command, table: Widths) -> Finding? {
       @pen = Pen()
       @font = none
       @page_number += 1
-      return :page(@page_number, page)
+      @is_chosen = @choice.includes(@page_number, page)
+      if @is_chosen { return :page(@page_number, page) }
     }
     :end_page => if @pen.depth() > 0 { fail Problem.push_without_pop(@pen.depth()) }
     :preamble(preamble) => return :preamble(preamble)
@@ -220,8 +230,9 @@ fn Inspector.run(edit self, command: Command, table: Widths) -> Finding? {
   none
 }
 
-fn Inspector.typeset_character(edit self, code: i32, advance: Advance, table: Widths) -> Finding {
+fn Inspector.typeset_character(edit self, code: i32, advance: Advance, table: Widths) -> Finding? {
   font = @font else fail Problem.no_font_selected
+  if not @is_chosen { return none }
   place = @place()
   if advance == :set {
     width = table.get(font.name, code) else fail MissingWidth { font_name: font.name, code }
@@ -251,11 +262,13 @@ spec fn Inspector.machine(self) -> Machine {
   opaque
 
   Machine {
+    choice: @choice,
     now: @pen.position.registers(),
     stack: @pen.stack(),
     font: @font,
     fonts: @fonts.defined(),
     page_number: @page_number,
+    is_chosen: @is_chosen,
     named: @gaps.found,
   }
 }

@@ -8,9 +8,9 @@ fn with_fonts(pages: [Str], max_depth: Int = 1) -> List<u8> {
 
 // Returns h, v, hh and vv for each mark at 300 dpi. Only "l" (6c) has a width, which
 // in font 0 is 182,045 units, or 11.53 pixels.
-fn places(file: [u8]) -> List<Text> {
+fn places(file: [u8], choice: PageChoice = PageChoice {}) -> List<Text> {
   var found = List<Text>()
-  _ = inspect(file, widths.parse("cmr10 108 0.277779"), 300, (_, notice) => {
+  _ = inspect(file, widths.parse("cmr10 108 0.277779"), 300, choice, (_, notice) => {
     if notice is :finding(:character(at, _, _) | :rule(at, _, _) | :special(at, _)) {
       found.push("{at.h} {at.v} {at.hh} {at.vv}")
     }
@@ -58,14 +58,20 @@ test "a put doesn't move, and needs no width" {
 
 test "a set needs a width for that very code" {
   var named = List<(Int, MissingWidth)>()
-  expect inspect(with_fonts(["ab 81 016c"]), widths.parse("cmr10 108 1"), 300, (offset, notice) => {
-    if notice is :missing_width(missing) { named.push((offset, missing)) }
-  }) fails IncompleteTable {}
+  expect inspect(
+    with_fonts(["ab 81 016c"]),
+    widths.parse("cmr10 108 1"),
+    300,
+    PageChoice {},
+    (offset, notice) => {
+      if notice is :missing_width(missing) { named.push((offset, missing)) }
+    },
+  ) fails IncompleteTable {}
 
   expect named == [(103, MissingWidth { font_name: "cmr10", code: 364 })]
 }
 
-test "a position is only checked against the range until a width is missing" {
+test "a position is only checked against the range on chosen pages, until a width is missing" {
   // These go too far by moves each way, by stored moves, by a rule and by a character.
   too_far = each(
     "92 7fffffff 8f 01",
@@ -82,6 +88,13 @@ test "a position is only checked against the range until a width is missing" {
   expect places(with_fonts(["ab 41 {too_far}"])) fails IncompleteTable {}
   expect places(with_fonts(["ab 8d 41 8e {too_far}"])) fails IncompleteTable {}
   expect places(with_fonts(["ab 41", "ab {too_far}"])) fails IncompleteTable {}
+
+  second = PageChoice { ranges: page_choice.parse_ranges("2") }
+  expect places(with_fonts(["ab {too_far}", "ab 6c"]), second) == ["0 0 0 0"]
+  expect places(with_fonts(["ab 41", "ab {too_far}"]), second) fails Damage {
+    problem: :position_overflow,
+    ..,
+  }
 }
 
 test "a rule moves the position even if it's invisible" {
@@ -129,7 +142,7 @@ test "with any one byte changed, a file is listed or refused at a place inside i
   table = widths.parse(hello_widths.utf8_lossy())
   for at in 0..hello.size {
     for byte in 0..256 {
-      _ = inspect(patched(hello, at, [u8(byte)]), table, 300, (offset, _) => {
+      _ = inspect(patched(hello, at, [u8(byte)]), table, 300, PageChoice {}, (offset, _) => {
         expect offset < hello.size
       }) catch e {
         match e {

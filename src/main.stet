@@ -9,6 +9,7 @@ import system
 import ./damage { Damage }
 import ./inspector { IncompleteTable }
 import ./linking
+import ./page_choice { PageChoice }
 import ./pixels { Resolution }
 import ./report
 import ./structure
@@ -90,7 +91,7 @@ fn print_report(options: Options, file: [u8], table: Widths, add: fn([u8]) fails
   claim before report.verdict(_) { linking.is_linked(file) }
   claim if succeeds { linking.is_linked(file) }
 
-  page_count = inspector.inspect(file, table, options.dpi, (offset, notice) => {
+  page_count = inspector.inspect(file, table, options.dpi, PageChoice {}, (offset, notice) => {
     match notice {
       :finding(finding) => add(report.line(offset, finding, options.dpi))
       :missing_width(missing) =>

@@ -1,16 +1,22 @@
 // What a user relies on when the table isn't complete. These are about `typesetting.listing`, which
 // is what the inspector is proved to pass on.
 import ./opcodes
+import ./page_choice { PageChoice }
 import ./pixels { Resolution, Scale }
 import ./typesetting { Entry, Machine }
 import ./widths { MissingWidth, Widths }
 
 // No width is named that the table has.
-pub proof fn named_widths_are_missing(file: [u8], table: Widths, resolution: Resolution) {
-  claim lacks_those_named(table, typesetting.listing(file, table, resolution))
+pub proof fn named_widths_are_missing(
+  file: [u8],
+  table: Widths,
+  resolution: Resolution,
+  choice: PageChoice,
+) {
+  claim lacks_those_named(table, typesetting.listing(file, table, resolution, choice))
 
   if typesetting.scale_of(file, resolution) is some(scale) {
-    missing_from(typesetting.start(), file, 0, table, scale)
+    missing_from(typesetting.start(choice), file, 0, table, scale)
   }
 }
 
@@ -31,11 +37,16 @@ proof fn missing_from(machine: Machine, file: [u8], at: Int, table: Widths, scal
 }
 
 // Nothing is listed after a missing width, and no width is named twice.
-pub proof fn only_other_widths_follow(file: [u8], table: Widths, resolution: Resolution) {
-  claim has_only_others_after_a_width(typesetting.listing(file, table, resolution))
+pub proof fn only_other_widths_follow(
+  file: [u8],
+  table: Widths,
+  resolution: Resolution,
+  choice: PageChoice,
+) {
+  claim has_only_others_after_a_width(typesetting.listing(file, table, resolution, choice))
 
   if typesetting.scale_of(file, resolution) is some(scale) {
-    only_others_from(typesetting.start(), file, 0, table, scale)
+    only_others_from(typesetting.start(choice), file, 0, table, scale)
   }
 }
 
@@ -72,14 +83,24 @@ pub proof fn named_widths_are_enough(
   table: Widths,
   filled: Widths,
   resolution: Resolution,
+  choice: PageChoice,
   end: Int,
 ) {
   require has_all_of(filled, table)
-  require has_those_named(filled, typesetting.listing(file, table, resolution), end)
-  claim names_none(typesetting.listing(file, filled, resolution), end)
+  require has_those_named(filled, typesetting.listing(file, table, resolution, choice), end)
+  claim names_none(typesetting.listing(file, filled, resolution, choice), end)
 
   if typesetting.scale_of(file, resolution) is some(scale) {
-    enough_from(typesetting.start(), typesetting.start(), file, 0, table, filled, scale, end)
+    enough_from(
+      typesetting.start(choice),
+      typesetting.start(choice),
+      file,
+      0,
+      table,
+      filled,
+      scale,
+      end,
+    )
   }
 }
 
@@ -103,7 +124,7 @@ spec fn names_none(entries: [Entry], end: Int) -> Bool {
   every entry in entries { entry.offset >= end or entry.item is not :missing_width(_) }
 }
 
-// The two runs may differ in their positions, but never in their fonts.
+// The two runs may differ in their positions, but never in their fonts or their pages.
 proof fn enough_from(
   first: Machine,
   second: Machine,
@@ -115,6 +136,8 @@ proof fn enough_from(
   end: Int,
 ) {
   require first.font == second.font and identical(first.fonts, second.fonts)
+  require first.choice == second.choice and first.page_number == second.page_number
+  require first.is_chosen == second.is_chosen
   require has_all_of(filled, table)
   require every missing in first.named { has_width(filled, missing) }
   require has_those_named(filled, first.listing_from(file, at, table, scale), end)

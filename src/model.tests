@@ -1,6 +1,7 @@
 // Compares the whole listing of generated pages with a plain model of the spec. The model writes
 // each command's bytes and works out its effect, and calls none of the program's code.
 import ./inspector { IncompleteTable }
+import ./page_choice { PageChoice, PageRange }
 import ./pixels { Resolution }
 import ./report
 import ./sample_files { dvi, font, hex, number }
@@ -41,6 +42,7 @@ data Registers { h: Int = 0, v: Int = 0, hh: Int = 0, spacings: [Int; 4] = [0; 4
 type Model {
   dpi: Int,
   start: Int,  // the offset of the page's body
+  is_chosen: Bool,
   defined: Set<Int>,
   lacking: Set<Text>,  // the table's lines that are left out, such as "f 0"
   named: Set<Text>,
@@ -66,7 +68,7 @@ fn Model.round(self, length: Int) -> Int {
 fn Model.round_up(self, length: Int) -> Int { -(@scaled(-length).floor_div(units_per_100_inches)) }
 
 fn Model.list(edit self, kind: Str, details: Str) {
-  if not @named.is_empty() { return }
+  if not @is_chosen or not @named.is_empty() { return }
   place = "h={@now.h} v={@now.v} hh={@now.hh} vv={@round(@now.v)}"
   @lines.push("{@start + @body.size}:   {kind} {place} {details}\n")
 }
@@ -86,7 +88,7 @@ fn Model.run(edit self, step: Step) {
   match step {
     :character(code, is_put) => {
       character = "{fonts[@font].name} {code}"
-      if not is_put and @lacking.has(character) and @named.add(character) {
+      if @is_chosen and not is_put and @lacking.has(character) and @named.add(character) {
         @lines.push("no width for {character}, which is set at byte {@start + @body.size}")
       }
 
@@ -157,18 +159,38 @@ test "with part of a table, the marks stop and the widths are named as the model
   dpi: Dpi,
   left_out: List<(Pick, Pick)>,
 ) {
-  compare_with_model(
-    pages,
-    dpi,
-    Set.of(left_out.map(((pick, code)) => "{fonts[pick].name} {code}")),
-  )
+  compare_with_model(pages, dpi, table_lines(left_out))
 }
 
-fn compare_with_model(pages: [List<Step>], dpi: Dpi, lacking: Set<Text>) {
+test "only chosen pages list their marks and name their widths, as the model says" (
+  pages: List<(List<Step>, Bool)>,
+  dpi: Dpi,
+  left_out: List<(Pick, Pick)>,
+) {
+  var chosen = List<i32>()
+  for index, (_, is_chosen) in pages {
+    if is_chosen { chosen.push(i32(index + 1)) }
+  }
+
+  compare_with_model(pages.map(page => page.0), dpi, table_lines(left_out), chosen)
+}
+
+fn table_lines(characters: [(Pick, Pick)]) -> Set<Text> {
+  Set.of(characters.map(((pick, code)) => "{fonts[pick].name} {code}"))
+}
+
+// `chosen` has the places of the pages to list, if that isn't all of them.
+fn compare_with_model(
+  pages: [List<Step>],
+  dpi: Dpi,
+  lacking: Set<Text>,
+  chosen: List<i32>? = none,
+) {
   var bodies = List<List<u8>>(), expected = List<Text>(), offset = 15 + definition(0).size
   var defined = Set.of([0]), named = Set<Text>(), max_depth = 0
-  for steps in pages {
-    var model = Model { dpi, start: offset + 45, defined, lacking, named }
+  for index, steps in pages {
+    is_chosen = chosen?.has(i32(index + 1)) else true
+    var model = Model { dpi, start: offset + 45, is_chosen, defined, lacking, named }
     for step in steps { model.run(step) }
     while not model.stack.is_empty() { model.run(:pop) }
     model.run(:character(0, true))
@@ -184,8 +206,9 @@ fn compare_with_model(pages: [List<Step>], dpi: Dpi, lacking: Set<Text>) {
   file = dvi(bodies, definition(0), max_depth, magnification, late_fonts: late_fonts)
   table = widths.parse(width_table.lines().filter(line => not lacking.has(line[..3])).join("\n"))
   resolution = Resolution.units(1000 * dpi)
+  choice = PageChoice { ranges: chosen?.map(place => PageRange { first: place, last: place }) }
   var listed = List<Text>()
-  page_count: Int? = inspector.inspect(file, table, resolution, (at, notice) => {
+  page_count: Int? = inspector.inspect(file, table, resolution, choice, (at, notice) => {
     match notice {
       :finding(finding) => if finding is :character(_, _, _) | :rule(_, _, _) | :special(_, _) {
         listed.push(report.line(at, finding, resolution))

@@ -4,6 +4,7 @@
 import ./commands { Command, Distance, Page, Postamble, Preamble, Rule, Trailer }
 import ./fonts { Font }
 import ./opcodes
+import ./page_choice { PageChoice }
 import ./pixels { Resolution, Scale }
 import ./widths { MissingWidth, Widths }
 
@@ -11,13 +12,15 @@ import ./widths { MissingWidth, Widths }
 pub spec data Registers { h: Int, v: Int, hh: Int, w: Int, x: Int, y: Int, z: Int }
 
 // The state between two commands. `font` is the one that's selected, and `fonts` those defined.
-// `named` has the widths that have been missing so far.
+// `named` has the widths that have been missing so far, and `is_chosen` is about the latest page.
 pub spec data Machine {
+  choice: PageChoice,
   now: Registers,
   stack: List<Registers>,
   font: Font?,
   fonts: SpecMap<i32, Font>,
   page_number: Int,
+  is_chosen: Bool,
   named: List<MissingWidth>,
 }
 
@@ -38,12 +41,18 @@ pub spec type Item =
 
 pub spec data Entry { offset: Int, item: Item }
 
-// All that the report lists, in order, found by stepping through the bytes from the first.
-pub spec fn listing(file: [u8], table: Widths, resolution: Resolution) -> [Entry] {
+// All that there is to list with these pages chosen, in order, found by stepping through the bytes
+// from the first.
+pub spec fn listing(
+  file: [u8],
+  table: Widths,
+  resolution: Resolution,
+  choice: PageChoice,
+) -> [Entry] {
   opaque
 
   scale = scale_of(file, resolution) else return []
-  start().listing_from(file, 0, table, scale)
+  start(choice).listing_from(file, 0, table, scale)
 }
 
 // The scale that the preamble's units give.
@@ -54,8 +63,17 @@ pub spec fn scale_of(file: [u8], resolution: Resolution) -> Scale? {
   if units.are_positive() { Scale(units, resolution) } else { none }
 }
 
-pub spec fn start() -> Machine {
-  Machine { now: origin(), stack: [], font: none, fonts: SpecMap(), page_number: 0, named: [] }
+pub spec fn start(choice: PageChoice) -> Machine {
+  Machine {
+    choice,
+    now: origin(),
+    stack: [],
+    font: none,
+    fonts: SpecMap(),
+    page_number: 0,
+    is_chosen: true,
+    named: [],
+  }
 }
 
 pub spec fn Machine.listing_from(
@@ -87,7 +105,7 @@ pub spec fn Machine.entries(
     return if @named.has(missing) { [] } else { [Entry { offset, item: :missing_width(missing) }] }
   }
 
-  if not @is_placing() { return [] }
+  if not @is_listing() { return [] }
   if @item(command, scale) is some(item) { [Entry { offset, item }] } else { [] }
 }
 
@@ -99,7 +117,8 @@ pub spec fn Machine.item(self, command: Command, scale: Scale) -> Item? {
   match command {
     :preamble(preamble) => :preamble(preamble)
     :define_font(definition) if fonts.described_by(definition) is some(font) => :font(font)
-    :begin_page(page) => :page(@page_number + 1, page)
+    :begin_page(page) if chooses(@choice, @page_number + 1, page) => :page(@page_number + 1, page)
+    :character(_, _) | :rule(_, _) | :special(_) if not @is_chosen => none
     :character(code, _) if @font is some(font) => :character(here, font, code)
     :rule(rule, _) if rule.width > 0 and rule.height > 0 =>
       :rule(here, rule, scale.covering(rule.width), scale.covering(rule.height))
@@ -157,8 +176,9 @@ pub spec fn Machine.after(self, command: Command, table: Widths, scale: Scale) -
         and fonts.described_by(definition) is some(font) {
       next.fonts = @fonts.with_entry(definition.number, font)
     }
-    :begin_page(_) => {
+    :begin_page(page) => {
       next = Machine { ..self, now: origin(), stack: [], font: none, page_number: @page_number + 1 }
+      next.is_chosen = chooses(@choice, next.page_number, page)
     }
     else => {}
   }
@@ -184,12 +204,38 @@ pub spec fn Machine.can_run(self, command: Command, table: Widths, scale: Scale)
   }
 }
 
-// No position is known once a width has been missing.
-pub spec fn Machine.is_placing(self) -> Bool { @named.is_empty() }
+// Whether the page at this place in the file passes `--pages` and `--counts`.
+pub spec fn chooses(choice: PageChoice, number: Int, page: Page) -> Bool {
+  opaque
+
+  passes_ranges = if choice.ranges is some(ranges) {
+    any range in ranges {
+      range.first <= number and not (range.last is some(last) and last < number)
+    }
+  } else {
+    true
+  }
+
+  passes_counts = if choice.counts is some(pattern) {
+    every index in 0..10 {
+      pattern[index] is none or pattern[index] == page.counts[index]
+    }
+  } else {
+    true
+  }
+
+  passes_ranges and passes_counts
+}
+
+pub spec fn Machine.is_listing(self) -> Bool { @named.is_empty() }
+
+// No position is known on a page that isn't chosen, or once a width has been missing.
+pub spec fn Machine.is_placing(self) -> Bool { @is_chosen and @is_listing() }
 
 // The width that a command needs and the table doesn't have.
 pub spec fn Machine.lacked_width(self, command: Command, table: Widths) -> MissingWidth? {
   :character(code, :set) = command else return none
+  if not @is_chosen { return none }
   font = try @font
   if table.get(font.name, code) is none {
     MissingWidth { font_name: font.name, code }
