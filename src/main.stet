@@ -1,4 +1,4 @@
-// dvi-inspect FILE --widths TABLE [--dpi N]
+// dvi-inspect FILE --widths TABLE [--dpi N] [--pages LIST] [--counts PATTERN]
 //
 // Reads the two files, prints the report, and turns each failure into a message and an exit code.
 must only panic explicitly
@@ -9,21 +9,45 @@ import system
 import ./damage { Damage }
 import ./inspector { IncompleteTable }
 import ./linking
-import ./page_choice { PageChoice }
+import ./page_choice
 import ./pixels { Resolution }
 import ./report
+import ./sieve { Selection, Sieve }
 import ./structure
 import ./widths { BadLine, Widths }
 
 // Lists where each character and rule of a DVI file lands, and checks the file's backpointers.
 data Options {
   file: cli.File,
-  widths: cli.File,       // character widths, in lines such as "cmr10 72 0.750002"
+  widths: cli.File?,      // lines such as "cmr10 72 0.750002" (required, except with --pages none)
   dpi: Resolution = 300,  // pixels per inch
+  pages: Text?,           // list only these pages, by place in the file, as in 2,5-7,40- or none
+  counts: Text?,          // list only pages with these of TeX's counts, as in 3.*.-1
 }
 
 Options is cli.Cli {
   file as "FILE", widths as "-w --widths TABLE", dpi as "-r --dpi N"
+  pages as "--pages LIST", counts as "--counts PATTERN"
+}
+
+table BadOption | message: Str {
+  no_widths     | "--widths is needed"
+  pages         | "--pages: must be none, or places from 1 and forward ranges, as in 2,5-7,40-"
+  counts        | "--counts: must be one to ten fields, each a 32-bit number or *, as in 3.*.-1"
+}
+
+fn Options.selection(self) -> Selection fails BadOption {
+  var selection = Selection {}
+  if @pages is some(text) {
+    selection.pages.ranges = page_choice.parse_ranges(text) else fail BadOption.pages
+  }
+
+  if @counts is some(text) {
+    selection.pages.counts = page_choice.parse_counts(text) else fail BadOption.counts
+  }
+
+  if @widths is none and not selection.pages.is_no_pages() { fail BadOption.no_widths }
+  selection
 }
 
 const exit_damaged: u8 = 1
@@ -51,6 +75,7 @@ fn main() -> u8 {
   run(options) catch e {
     match e {
       io.Error(error) => io.report(exit_cannot_inspect, "dvi-inspect: {error}")
+      BadOption(bad) => complain(exit_cannot_inspect, none, "{bad.message} (see --help)")
       BadLine(bad) =>
         complain(exit_cannot_inspect, options.widths, "line {bad.number}: {bad.mistake.message}")
       Damage(found) => complain(exit_damaged, options.file, found.text())
@@ -59,13 +84,14 @@ fn main() -> u8 {
 }
 
 fn run(options: Options) -> u8 {
+  selection = options.selection()
   file = read_dvi(options.file.path())
-  table = widths.parse(io.reader(options.widths.path()).read_all(max_input_size).utf8_lossy())
+  table = if options.widths is some(given) { read_widths(given.path()) } else { Widths() }
 
   // Damage is handled inside, since `with_stdout` only checks the output if its closure succeeds.
   var exit_code: u8 = 0
   io.with_stdout(add => {
-    exit_code = inspect_file(options, file, table, add) catch Damage(found) {
+    exit_code = inspect_file(options, selection, file, table, add) catch Damage(found) {
       complain(exit_damaged, options.file, found.text())
     }
   })
@@ -81,28 +107,54 @@ fn read_dvi(path: Path) -> List<u8> {
   input.read_all(max_input_size)
 }
 
+fn read_widths(path: Path) -> Widths {
+  widths.parse(io.reader(path).read_all(max_input_size).utf8_lossy())
+}
+
 // Returns the exit code, unless the file is damaged.
-fn inspect_file(options: Options, file: [u8], table: Widths, add: fn([u8]) fails io.Error) -> u8 {
-  print_report(options, file, table, add) catch IncompleteTable {} { return exit_cannot_inspect }
+fn inspect_file(
+  options: Options,
+  selection: Selection,
+  file: [u8],
+  table: Widths,
+  add: fn([u8]) fails io.Error,
+) -> u8 {
+  print_report(options, selection, file, table, add) catch IncompleteTable {} {
+    return exit_cannot_inspect
+  }
+
   0
 }
 
-fn print_report(options: Options, file: [u8], table: Widths, add: fn([u8]) fails io.Error) {
+fn print_report(
+  options: Options,
+  selection: Selection,
+  file: [u8],
+  table: Widths,
+  add: fn([u8]) fails io.Error,
+) {
   claim before report.verdict(_) { linking.is_linked(file) }
   claim if succeeds { linking.is_linked(file) }
 
-  page_count = inspector.inspect(file, table, options.dpi, PageChoice {}, (offset, notice) => {
+  is_narrowed = selection.narrows()
+  var narrowing = Sieve()
+  page_count = inspector.inspect(file, table, options.dpi, selection.pages, (offset, notice) => {
     match notice {
+      :finding(finding) if is_narrowed =>
+        narrowing.sift(offset, finding, (at, kept) => add(report.line(at, kept, options.dpi)))
       :finding(finding) => add(report.line(offset, finding, options.dpi))
       :missing_width(missing) =>
         _ = complain(exit_cannot_inspect, options.widths, report.missing_width(offset, missing))
     }
   })
 
+  if is_narrowed { add(report.tally(narrowing.listed)) }
   add(report.verdict(page_count))
 }
 
-// Prints a message about a file on standard error, and returns the exit code.
-fn complain(exit_code: u8, file: cli.File, message: Str) -> u8 {
-  io.report(exit_code, "dvi-inspect: {file}: {system.unquoted_line(message)}")
+// Prints a message on standard error, after any file that it's about, and returns the exit code.
+fn complain(exit_code: u8, about: cli.File?, message: Str) -> u8 {
+  line = system.unquoted_line(message)
+  file = about else return io.report(exit_code, "dvi-inspect: {line}")
+  io.report(exit_code, "dvi-inspect: {file}: {line}")
 }

@@ -272,6 +272,20 @@ test "whatever the table lacks, the same damage is told" (steps: List<Step>, kno
   })
 }
 
+test "whatever is chosen, the same damage is told" (steps: List<Step>, known: Known)
+    with scenarios {
+  set_time_limit(120s)
+  with_files(faulty_file(steps, each(Fault.all)), table_of([[true; 2]; 2]), () => {
+    full = run_command("in.dvi -w table")
+    scenarios.write_file("table", table_of(known))
+    for options in ["--pages none", "--pages 2-", "--counts 1"] {
+      run = run_command("in.dvi -w table {options}")
+      expect run.exit_code == 1 and run.stderr.ends_with(full.stderr)
+      expect run.stdout.lines().all(line => full.stdout.lines().has(line))
+    }
+  })
+}
+
 test "the file's own text can't reach the terminal unescaped" with scenarios {
   file = dvi([hex("ef 04 1b 0a 22 ff ab 85 1b")], font(0, "a\u{1b}b", 1))
   with_files(file, "", () => {
@@ -349,5 +363,89 @@ test "a reader that goes away ends the tool with 141" with scenarios {
     process = start_command("in.dvi -w table")
     process.close_output()
     expect process.wait_for_exit(1m) == 141
+  })
+}
+
+// Returns the lines of the example's report that begin with these offsets.
+fn lines_at(offsets: [Int]) -> Text {
+  var found = ""
+  for line in hello_report.utf8_lossy().lines() {
+    if offsets.any(offset => line.starts_with("{offset}: ")) { found.add("{line}\n") }
+  }
+
+  found
+}
+
+// The result of a narrowed run on the example that lists these lines before the postamble.
+fn narrowed(offsets: [Int], pages: Int, marks: Int) -> CommandResult {
+  ending = "listed: pages={pages} marks={marks}\nok: 2 pages, and every backpointer matches\n"
+  CommandResult { stdout: lines_at(offsets) + lines_at([188, 217, 238]) + ending }
+}
+
+test "a chosen page needs only its own widths" with scenarios {
+  options = each("--pages 2", "--pages 9,2-,2", "--counts 2.*.0", "--pages 1-2 --counts 2")
+  with_files(hello, "cmr10 50 0.500002", () => {
+    expect run_command("in.dvi -w table {options}") == narrowed([0, 120, 165, 186], 1, 2)
+  })
+}
+
+test "choosing no page isn't an error" with scenarios {
+  options = each(
+    "--pages none",
+    "-w table --pages 3-",
+    "-w table --pages 1 --counts 2",
+    "-w table --counts -1",
+  )
+  with_files(hello, "", () => {
+    expect run_command("in.dvi {options}") == narrowed([0], 0, 0)
+  })
+}
+
+test "choosing every page leaves out only the fonts before the postamble" with scenarios {
+  options = each("--pages 1-", "--counts *")
+  offsets = [0, 20, 91, 92, 93, 94, 95, 101, 105, 106, 107, 108, 110, 120, 165, 186]
+  with_files(hello, hello_widths, () => {
+    expect run_command("in.dvi -w table {options}") == narrowed(offsets, 2, 13)
+  })
+}
+
+test "a width that a chosen page lacks stops the listing" with scenarios {
+  with_files(hello, "", () => {
+    expect run_command("in.dvi -w table --counts 2.*.0")
+      == CommandResult { exit_code: 2, stdout: lines_at([0, 120, 165]), stderr: lacking([50]) }
+  })
+}
+
+test "damage is found on a page that isn't chosen" with scenarios {
+  with_files(patched(hello, 96, [138]), "", () => {
+    expect run_command("in.dvi -w table --pages 2") == CommandResult {
+      exit_code: 1,
+      stdout: lines_at([0]),
+      stderr: "dvi-inspect: in.dvi: damaged at byte 109: this pop has no push to match it\n",
+    }
+  })
+}
+
+test "only --pages none goes without a table, and one that's given is still read" with scenarios {
+  with_files(hello, "cmr10 72", () => {
+    expect run_command("in.dvi {each("--pages 1", "--pages 3", "--counts 9")}")
+      == CommandResult { exit_code: 2, stderr: "dvi-inspect: --widths is needed (see --help)\n" }
+    expect run_command("in.dvi -w table --pages none").stderr.contains("table: line 1: ")
+  })
+}
+
+test "a malformed value is refused by its option's name, before any file is read" with scenarios {
+  (option, value) = each(
+    ("--pages", "1,3-2"),
+    ("--pages", "''"),
+    ("--pages", "-3"),
+    ("--counts", "1..2"),
+    ("--counts", "-*"),
+  )
+
+  with_files(hello, "", () => {
+    run = run_command("absent.dvi {each("-w table", "")} {option} {value}")
+    expect run.exit_code == 2 and run.stdout == "" and run.stderr.lines().size == 1
+    expect run.stderr.starts_with("dvi-inspect: {option}")
   })
 }

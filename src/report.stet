@@ -4,6 +4,7 @@ import ./ascii
 import ./commands { Units }
 import ./inspector { Finding, Place }
 import ./pixels { Resolution }
+import ./sieve { Tally }
 import ./widths { MissingWidth }
 
 pub fn line(offset: Size, finding: Finding, resolution: Resolution) -> Text {
@@ -29,6 +30,13 @@ pub fn line(offset: Size, finding: Finding, resolution: Resolution) -> Text {
   }
 
   "{offset}: {description}\n"
+}
+
+// In a narrowed report, this comes just before the verdict.
+pub fn tally(listed: Tally) -> Text {
+  claim ascii.is_plain_line(result.bytes)
+
+  "listed: pages={listed.pages} marks={listed.marks}\n"
 }
 
 // Only the report of a sound file ends with this line.

@@ -24,8 +24,10 @@ pub table Mistake | message: Str {
   repeated        | "this character already has a width"
 }
 
+pub fn Widths.new() -> Widths { Widths { by_font: Map() } }
+
 pub fn parse(text: Str) -> Widths fails BadLine {
-  var widths = Widths { by_font: Map() }
+  var widths = Widths()
   for index, line in text.trim_prefix("\u{feff}").lines() {
     widths.add_line(line) catch mistake { fail BadLine { number: index + 1, mistake } }
   }
