@@ -7,7 +7,7 @@ import ./linking
 import ./opcodes
 import ./page_choice { PageChoice }
 import ./pen { Pen }
-import ./pixels { Pixels, Resolution, Scale }
+import ./pixels { Extent, Pixels, Resolution, Scale }
 import ./structure
 import ./transcript { Transcript }
 import ./typesetting { Entry, Machine, Item, Point }
@@ -27,7 +27,7 @@ pub type Finding =
 // A point on the page, in file units and in pixels.
 pub data Place { h: i32, v: i32, hh: Pixels, vv: Pixels }
 
-pub data PixelSize { width: Pixels, height: Pixels }
+pub data PixelSize { width: Extent, height: Extent }
 
 // Something to tell the user about a command.
 pub type Notice = finding(Finding) | missing_width(MissingWidth)

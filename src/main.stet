@@ -1,4 +1,5 @@
 // dvi-inspect FILE --widths TABLE [--dpi N] [--pages LIST] [--counts PATTERN]
+//             [--region LEFT,TOP,RIGHT,BOTTOM]
 //
 // Reads the two files, prints the report, and turns each failure into a message and an exit code.
 must only panic explicitly
@@ -11,6 +12,7 @@ import ./inspector { IncompleteTable }
 import ./linking
 import ./page_choice
 import ./pixels { Resolution }
+import ./region
 import ./report
 import ./sieve { Selection, Sieve }
 import ./structure
@@ -23,17 +25,19 @@ data Options {
   dpi: Resolution = 300,  // pixels per inch
   pages: Text?,           // list only these pages, by place in the file, as in 2,5-7,40- or none
   counts: Text?,          // list only pages with these of TeX's counts, as in 3.*.-1
+  region: Text?,          // list only marks within these pixels: LEFT,TOP,RIGHT,BOTTOM
 }
 
 Options is cli.Cli {
   file as "FILE", widths as "-w --widths TABLE", dpi as "-r --dpi N"
-  pages as "--pages LIST", counts as "--counts PATTERN"
+  pages as "--pages LIST", counts as "--counts PATTERN", region as "--region EDGES"
 }
 
 table BadOption | message: Str {
   no_widths     | "--widths is needed"
   pages         | "--pages: must be none, or places from 1 and forward ranges, as in 2,5-7,40-"
   counts        | "--counts: must be one to ten fields, each a 32-bit number or *, as in 3.*.-1"
+  region        | "--region: must be LEFT,TOP,RIGHT,BOTTOM, in 32-bit numbers that don't run backwards"
 }
 
 fn Options.selection(self) -> Selection fails BadOption {
@@ -44,6 +48,10 @@ fn Options.selection(self) -> Selection fails BadOption {
 
   if @counts is some(text) {
     selection.pages.counts = page_choice.parse_counts(text) else fail BadOption.counts
+  }
+
+  if @region is some(text) {
+    selection.region = region.parse(text) else fail BadOption.region
   }
 
   if @widths is none and not selection.pages.is_no_pages() { fail BadOption.no_widths }
@@ -137,7 +145,7 @@ fn print_report(
   claim if succeeds { linking.is_linked(file) }
 
   is_narrowed = selection.narrows()
-  var narrowing = Sieve()
+  var narrowing = Sieve(selection)
   page_count = inspector.inspect(file, table, options.dpi, selection.pages, (offset, notice) => {
     match notice {
       :finding(finding) if is_narrowed =>

@@ -278,7 +278,7 @@ test "whatever is chosen, the same damage is told" (steps: List<Step>, known: Kn
   with_files(faulty_file(steps, each(Fault.all)), table_of([[true; 2]; 2]), () => {
     full = run_command("in.dvi -w table")
     scenarios.write_file("table", table_of(known))
-    for options in ["--pages none", "--pages 2-", "--counts 1"] {
+    for options in ["--pages none", "--pages 2-", "--counts 1", "--region 0,0,0,0"] {
       run = run_command("in.dvi -w table {options}")
       expect run.exit_code == 1 and run.stderr.ends_with(full.stderr)
       expect run.stdout.lines().all(line => full.stdout.lines().has(line))
@@ -441,11 +441,29 @@ test "a malformed value is refused by its option's name, before any file is read
     ("--pages", "-3"),
     ("--counts", "1..2"),
     ("--counts", "-*"),
+    ("--region", "2,0,1,0"),
   )
 
   with_files(hello, "", () => {
     run = run_command("absent.dvi {each("-w table", "")} {option} {value}")
     expect run.exit_code == 2 and run.stdout == "" and run.stderr.lines().size == 1
     expect run.stderr.starts_with("dvi-inspect: {option}")
+  })
+}
+
+test "a region keeps the marks in it, and the lines of their pages" with scenarios {
+  with_files(hello, hello_widths, () => {
+    expect run_command("in.dvi -w table --region 107,42,136,42")
+      == narrowed([0, 20, 101, 105, 110], 1, 3)
+    expect run_command("in.dvi -w table --region 107,-5,140,41") == narrowed([0, 20, 110], 1, 1)
+    expect run_command("in.dvi -w table --region 108,-5,140,41") == narrowed([0], 0, 0)
+    expect run_command("in.dvi -w table --region -1,-1,0,0") == narrowed([0, 120, 165], 1, 1)
+  })
+}
+
+test "a chosen page needs its widths outside the region too" with scenarios {
+  with_files(hello, "", () => {
+    expect run_command("in.dvi -w table --pages 2 --region 5,5,5,5")
+      == CommandResult { exit_code: 2, stdout: lines_at([0]), stderr: lacking([50]) }
   })
 }

@@ -8,6 +8,10 @@ pub type Resolution = Decimal(3) where 0 < it <= 1_000_000, "must be above 0 and
 // A file may choose units so large that a position in pixels doesn't fit in 64 bits.
 pub type Pixels = i128
 
+// The width or height of something visible. A 32-bit length comes to no more than this at any
+// scale.
+pub type Extent = Pixels where 1 <= it <= i128(1) << 123
+
 // An inch is 254,000 × 10^-7 meters, and a magnification and a resolution are each in thousandths.
 const divisor = 254_000 * 1000 * 1000
 

@@ -1,0 +1,24 @@
+// The part of each page that the user has chosen, by `--region`.
+must not panic
+
+import ./inspector { PixelSize, Place }
+import ./numbers
+
+// In pixels, with the edges included.
+pub data Region { left: i32, top: i32, right: i32, bottom: i32 } where left <= right, top <= bottom
+
+// Reads "LEFT,TOP,RIGHT,BOTTOM".
+pub fn parse(text: Str) -> Region? {
+  edges = text.split(',').map(edge => numbers.parse(edge))
+  [some(left), some(top), some(right), some(bottom)] = edges else return none
+  if right < left or bottom < top { return none }
+  Region { left, top, right, bottom }
+}
+
+// Whether any pixel of a mark is inside. A visible rule has a size, and reaches up and to the right
+// from its place. Any other mark counts as the one pixel at its place.
+pub fn Region.touches(self, place: Place, size: PixelSize?) -> Bool {
+  width = size?.width else 1
+  height = size?.height else 1
+  @left - width < place.hh <= @right and @top <= place.vv < @bottom + height
+}
