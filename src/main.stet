@@ -1,5 +1,5 @@
 // dvi-inspect FILE --widths TABLE [--dpi N] [--pages LIST] [--counts PATTERN]
-//             [--region LEFT,TOP,RIGHT,BOTTOM]
+//             [--region LEFT,TOP,RIGHT,BOTTOM] [--find TEXT]
 //
 // Reads the two files, prints the report, and turns each failure into a message and an exit code.
 must only panic explicitly
@@ -14,6 +14,7 @@ import ./page_choice
 import ./pixels { Resolution }
 import ./region
 import ./report
+import ./search
 import ./sieve { Selection, Sieve }
 import ./structure
 import ./widths { BadLine, Widths }
@@ -26,11 +27,15 @@ data Options {
   pages: Text?,           // list only these pages, by place in the file, as in 2,5-7,40- or none
   counts: Text?,          // list only pages with these of TeX's counts, as in 3.*.-1
   region: Text?,          // list only marks within these pixels: LEFT,TOP,RIGHT,BOTTOM
+  find: cli.AnyText?,     // list only characters that spell this, where \x0c is code 12
 }
 
 Options is cli.Cli {
   file as "FILE", widths as "-w --widths TABLE", dpi as "-r --dpi N"
-  pages as "--pages LIST", counts as "--counts PATTERN", region as "--region EDGES"
+  pages as "--pages LIST",
+  counts as "--counts PATTERN",
+  region as "--region EDGES",
+  find as "--find TEXT"
 }
 
 table BadOption | message: Str {
@@ -38,6 +43,7 @@ table BadOption | message: Str {
   pages         | "--pages: must be none, or places from 1 and forward ranges, as in 2,5-7,40-"
   counts        | "--counts: must be one to ten fields, each a 32-bit number or *, as in 3.*.-1"
   region        | "--region: must be LEFT,TOP,RIGHT,BOTTOM, in 32-bit numbers that don't run backwards"
+  find          | `--find: must be printable ASCII, not all spaces, with a backslash only as in \x0c`
 }
 
 fn Options.selection(self) -> Selection fails BadOption {
@@ -52,6 +58,10 @@ fn Options.selection(self) -> Selection fails BadOption {
 
   if @region is some(text) {
     selection.region = region.parse(text) else fail BadOption.region
+  }
+
+  if @find is some(given) {
+    selection.text = search.parse(given.text()) else fail BadOption.find
   }
 
   if @widths is none and not selection.pages.is_no_pages() { fail BadOption.no_widths }

@@ -1,5 +1,6 @@
 // These tests run the real main on a simulated machine.
 import server/scenarios { CommandResult, run_command, start_command }
+import ./narrowing_model { Wishes }
 import ./sample_files { dvi, font, hex, number, patched }
 
 const hello: [u8] = embed "../examples/hello.dvi"
@@ -278,7 +279,13 @@ test "whatever is chosen, the same damage is told" (steps: List<Step>, known: Kn
   with_files(faulty_file(steps, each(Fault.all)), table_of([[true; 2]; 2]), () => {
     full = run_command("in.dvi -w table")
     scenarios.write_file("table", table_of(known))
-    for options in ["--pages none", "--pages 2-", "--counts 1", "--region 0,0,0,0"] {
+    for options in [
+      "--pages none",
+      "--pages 2-",
+      "--counts 1",
+      "--region 0,0,0,0",
+      `--find '\x00\x01'`,
+    ] {
       run = run_command("in.dvi -w table {options}")
       expect run.exit_code == 1 and run.stderr.ends_with(full.stderr)
       expect run.stdout.lines().all(line => full.stdout.lines().has(line))
@@ -442,6 +449,8 @@ test "a malformed value is refused by its option's name, before any file is read
     ("--counts", "1..2"),
     ("--counts", "-*"),
     ("--region", "2,0,1,0"),
+    ("--find", "' '"),
+    ("--find", `'a\b'`),
   )
 
   with_files(hello, "", () => {
@@ -465,5 +474,89 @@ test "a chosen page needs its widths outside the region too" with scenarios {
   with_files(hello, "", () => {
     expect run_command("in.dvi -w table --pages 2 --region 5,5,5,5")
       == CommandResult { exit_code: 2, stdout: lines_at([0]), stderr: lacking([50]) }
+  })
+}
+
+test "a text is found across moves, but not across pages" with scenarios {
+  with_files(hello, hello_widths, () => {
+    expect run_command(`in.dvi -w table --find 'l\x6F w'`) == narrowed([0, 20, 94, 95, 101], 1, 3)
+    expect run_command(`in.dvi -w table --find 'l\x6F w' --region 70,0,200,50`)
+      == narrowed([0, 20, 95, 101], 1, 2)
+    expect run_command("in.dvi -w table --find d2") == narrowed([0], 0, 0)
+    expect run_command("in.dvi -w table --find -w") == narrowed([0], 0, 0)
+  })
+}
+
+test "a match counts only if it's complete before a missing width" with scenarios {
+  (text, offsets) = each<(Str, List<Int>)>(("o", [0, 20, 95, 105]), ("wor", [0]))
+  with_files(hello, hello_widths.replace("cmr10   114", "#"), () => {
+    expect run_command("in.dvi -w table --find {text}")
+      == CommandResult { exit_code: 2, stdout: lines_at(offsets), stderr: lacking([114]) }
+  })
+}
+
+test "well-formed options get as far as reading the file" with scenarios {
+  options = each(
+    `-w table --pages 40-,2,5-7,6 --counts -3.*.0 --region -10,-20,-10,300 --find 'the \x0Cle'`,
+    "--pages none",
+  )
+
+  with_files("Hello world\n", "", () => {
+    run = run_command("in.dvi {options}")
+    expect run.exit_code == 1 and run.stdout == "" and run.stderr.contains("damaged at byte 0")
+  })
+}
+
+type Small = Int where -2 <= it <= 3
+type PagePlace = Int where 1 <= it <= 4
+type Word = List<Bit> where 1 <= it.size <= 4
+type Mark = word(Word) | put(Bit) | other_font | rule(Small, Small) | special | move(Small, Small)
+type Marks = List<Mark> where it.size <= 12
+
+// Each page stays within a few pixels of its origin, so that a small region cuts through its marks.
+fn crowded_file(pages: [Marks]) -> List<u8> {
+  pixel = 15_787
+  bodies = pages.map(
+    marks => hex("ab") + marks.flat_map(mark => match mark {
+      :word(codes) => hex("8d") + codes.map(code => u8(code)) + hex("8e")
+      :put(code) => hex("85") + number(code, 1)
+      :other_font => font(1, "g", 2 * pixel) + hex("ac")
+      :rule(height, width) => hex("89") + number(height * pixel) + number(width * pixel)
+      :special => hex("ef 01 41")
+      :move(right, down) => hex("92") + number(right * pixel) + hex("a0") + number(down * pixel)
+    })
+  )
+
+  dvi(bodies, font(0, "f", 2 * pixel) + font(1, "g", 2 * pixel), max_depth: 1)
+}
+
+test "any mix of options keeps the lines that a plain model picks from the full report" (
+  pages: [Marks; 3],
+  places: List<PagePlace>,
+  count: PagePlace,
+  corner: [Small; 2],
+  word: Word,
+  lost_bytes: u8,
+) with scenarios {
+  set_time_limit(120s)
+  file = crowded_file(pages)
+  with_files(file[..max(file.size - each(0, Int(lost_bytes)), 0)], table_of([[true; 2]; 2]), () => {
+    full = run_command("in.dvi -w table")
+    for given in 1..16 {
+      wishes = Wishes {
+        places: if (given & 1) > 0 { places.map(place => Int(place)) } else { none },
+        first_count: if (given & 2) > 0 { count } else { none },
+        region: if (given & 4) > 0 {
+          [corner[0], corner[1], corner[0] + 2, corner[1] + 3]
+        } else {
+          none
+        },
+        codes: if (given & 8) > 0 { word.map(code => Int(code)) } else { none },
+      }
+
+      run = run_command("in.dvi -w table{wishes.options()}")
+      expect run.exit_code == full.exit_code and run.stderr == full.stderr
+      expect run.stdout.lines().join("\n") == wishes.narrow(full.stdout.lines()).join("\n")
+    }
   })
 }
