@@ -38,3 +38,21 @@ diff - out <<'END'
 3000000 h=545952955 hh=35988
 ok: 1000 pages, and every backpointer matches
 END
+
+# Prints the `listed:` line of a narrowed report.
+listed() { timeout 60 "$PROGRAM" book.dvi "$@" | tail -n 2 | head -n 1; }
+{
+  listed --pages none
+  listed -w widths --pages "$(seq -s , 1 2 20000)" --region 12,0,24,0
+  listed -w widths --counts 37 --find ll
+  listed -w widths --find "${text%l}"
+  listed -w widths --find "${text}l"
+} > out
+
+diff - out <<'END'
+listed: pages=0 marks=0
+listed: pages=500 marks=1000
+listed: pages=1 marks=3000
+listed: pages=1000 marks=3000000
+listed: pages=0 marks=0
+END
