@@ -1,4 +1,5 @@
 // These tests run the real main on a simulated machine.
+import random
 import server/scenarios { CommandResult, run_command, start_command }
 import ./narrowing_model { Wishes }
 import ./sample_files { dvi, font, hex, number, patched }
@@ -540,7 +541,50 @@ test "any mix of options keeps the lines that a plain model picks from the full 
 ) with scenarios {
   set_time_limit(120s)
   file = crowded_file(pages)
-  with_files(file[..max(file.size - each(0, Int(lost_bytes)), 0)], table_of([[true; 2]; 2]), () => {
+  compare_with_model(
+    file[..max(file.size - each(0, Int(lost_bytes)), 0)],
+    places,
+    count,
+    corner,
+    word,
+  )
+}
+
+// Generated pages tend to be nearly empty, and these have many matches and near misses.
+test "any mix of options keeps the model's lines on full pages too" with scenarios {
+  set_time_limit(120s)
+  seed = each(0..60)
+  var rng = random.new(u64(seed))
+  file = crowded_file(List.filled_by(3, _ => List.filled_by(12, _ => draw_mark(edit rng))))
+  size = if seed % 3 == 0 { rng.below(file.size) } else { file.size }
+  corner = [draw_small(edit rng), draw_small(edit rng)]
+  compare_with_model(file[..size], [3, 1], 1 + rng.below(3), corner, draw_word(edit rng))
+}
+
+fn draw_mark(edit rng: random.Rng) -> Mark {
+  match rng.below(10) {
+    0 => :put(rng.below(2))
+    1 => :other_font
+    2 => :special
+    3 => :move(draw_small(edit rng), draw_small(edit rng))
+    4 | 5 => :rule(draw_small(edit rng), draw_small(edit rng))
+    else => :word(draw_word(edit rng))
+  }
+}
+
+fn draw_small(edit rng: random.Rng) -> Small { rng.below(6) - 2 }
+
+fn draw_word(edit rng: random.Rng) -> Word { List.filled_by(1 + rng.below(4), _ => rng.below(2)) }
+
+// Tries each of the four options, alone and with the others.
+fn compare_with_model(
+  file: [u8],
+  places: [PagePlace],
+  count: PagePlace,
+  corner: [Small; 2],
+  word: Word,
+) {
+  with_files(file, table_of([[true; 2]; 2]), () => {
     full = run_command("in.dvi -w table")
     for given in 1..16 {
       wishes = Wishes {
