@@ -65,7 +65,7 @@ proof fn only_others_from(machine: Machine, file: [u8], at: Int, table: Widths, 
 
   spec entries = machine.listing_from(file, at, table, scale)
   claim has_only_others_after_a_width(entries)
-  claim if not machine.is_placing() {
+  claim if not machine.is_listing() {
     every entry in entries {
       entry.item is :missing_width(other) and not machine.named.has(other)
     }

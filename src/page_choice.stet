@@ -1,8 +1,7 @@
 // Which pages the user has chosen, by `--pages` and `--counts`.
-must not panic
-
 import ./commands { Page }
 import ./numbers
+import ./typesetting
 
 // An option that wasn't given passes every page.
 pub data PageChoice { ranges: List<PageRange>? = none, counts: CountPattern? = none }
@@ -15,6 +14,8 @@ pub type CountPattern = [i32?; 10]
 
 // `number` is the page's place in the file.
 pub fn PageChoice.includes(self, number: Int, page: Page) -> Bool {
+  claim result == typesetting.chooses(self, number, page)
+
   if @ranges is some(ranges) and not ranges.any(range => range.includes(number)) { return false }
   pattern = @counts else return true
   for index, wanted in pattern {
