@@ -244,7 +244,7 @@ pub spec fn Machine.lacked_width(self, command: Command, table: Widths) -> Missi
   }
 }
 
-spec fn fits(coordinate: Int) -> Bool { -(1 << 31) <= coordinate < 1 << 31 }
+pub spec fn fits(coordinate: Int) -> Bool { -(1 << 31) <= coordinate < 1 << 31 }
 
 spec fn origin() -> Registers { Registers { h: 0, v: 0, hh: 0, w: 0, x: 0, y: 0, z: 0 } }
 
@@ -291,7 +291,7 @@ proof fn keeps_stack(machine: Machine, commands: [Command], table: Widths, scale
   }
 }
 
-spec fn Machine.after_all(self, commands: [Command], table: Widths, scale: Scale) -> Machine {
+pub spec fn Machine.after_all(self, commands: [Command], table: Widths, scale: Scale) -> Machine {
   last = commands.last() else return self
   @after_all(commands[..commands.size - 1], table, scale).after(last, table, scale)
 }
