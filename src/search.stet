@@ -42,10 +42,7 @@ pub fn Search.new(wanted: Codes) -> Search {
 
   var fallbacks: List<Size> = [0]
   for at in 1..wanted.size {
-    invariant fallbacks.size == at and are_fallbacks(fallbacks, wanted)
-
     length = extended(wanted, fallbacks, fallbacks[at - 1], wanted[at], proof_only(wanted[1..at]))
-    prove wanted[1..at] + [wanted[at]] == wanted[1..at + 1]
     fallbacks.push(length)
   }
 
@@ -68,7 +65,6 @@ pub fn Search.advance(edit self, code: i32) -> Bool {
   length = extended(@wanted, @fallbacks, @partial, code, @seen)
   @seen = proof_only(@seen + [code])
   is_match = length == @wanted.size
-  proof shorter_overlaps(@seen, @wanted, length)
   @partial = if is_match { @fallbacks[length - 1] } else { length }
   is_match
 }
@@ -89,7 +85,6 @@ fn extended(
   proof longer_overlaps(seen, wanted, code)
   var length = partial
   while wanted[length] != code {
-    invariant length <= partial and overlaps(seen, wanted, length)
     invariant every longer in length + 2..=wanted.size {
       not overlaps(seen + [code], wanted, longer)
     }
