@@ -31,7 +31,9 @@ data Options {
 }
 
 Options is cli.Cli {
-  file as "FILE", widths as "-w --widths TABLE", dpi as "-r --dpi N"
+  file as "FILE",
+  widths as "-w --widths TABLE",
+  dpi as "-r --dpi N",
   pages as "--pages LIST",
   counts as "--counts PATTERN",
   region as "--region EDGES",

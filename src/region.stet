@@ -25,7 +25,7 @@ pub fn Region.touches(self, place: Place, size: PixelSize?) -> Bool {
   // If any of the mark's pixels is inside, then so is this one.
   spec x = max(Int(place.hh), Int(@left))
   spec y = min(Int(place.vv), Int(@bottom))
-  prove @has_pixel(x, y) or not covers(place, size, x, y) or x > @right or y < @top
+  prove if covers(place, size, x, y) and x <= @right and y >= @top { @has_pixel(x, y) }
 
   width = size?.width else 1
   height = size?.height else 1
