@@ -60,6 +60,35 @@ Each line begins with its command's byte offset. These are from [the example](ex
 - `counts` are TeX's page numbers, and `previous` is the backpointer.
 - The letter in parentheses is the code in ASCII, which may not be the font's glyph.
 
+## Narrowing the report
+Four options narrow the report, alone or together. A page has to pass both of the first two. A mark
+on such a page, which is a character, a rule or a special, has to pass both of the others.
+
+- `--pages 2,5-7,40-` chooses pages by their place in the file, from 1. Ranges include both ends,
+  and `40-` runs to the last page. `--pages none` chooses no page, and needs no `--widths`.
+- `--counts '3.*.-1'` chooses pages by TeX's counts. It has one to ten fields, each a whole number
+  or `*` for any. Fields left off match anything.
+- `--region LEFT,TOP,RIGHT,BOTTOM` is in whole pixels, edges included. It keeps a mark whose `hh`
+  and `vv` are inside, and a visible rule if any of its pixels is. One of W by H covers `hh` to
+  `hh`+W-1, and `vv`-H+1 to `vv`.
+- `--find TEXT` keeps only the characters that are part of a match: a run of one page's characters
+  whose codes spell TEXT, whatever other commands come between them and whatever the region. TEXT
+  is printable ASCII, and its spaces are ignored. `\x` and two hex digits stand for that code.
+
+TeX sets "fi" in cmr10 as one ligature, whose code is 12, so this finds "file" on page 37:
+
+    tmp/dvi-inspect book.dvi --widths table --pages 37 --find '\x0cle'
+
+A narrowed report has the preamble's line, each chosen page's and its kept marks', and all from the
+postamble on. With `--region` or `--find`, a page that keeps no mark gets no line. Just before the
+`ok:` line, `listed: pages=1 marks=3` counts the page lines and mark lines. Finding nothing isn't
+an error. A malformed value is refused with 2, before any file is read.
+
+The whole file is still checked. A page that isn't chosen needs no widths and names none, so **its
+positions aren't checked against the 32-bit range.** It's checked for every other kind of damage. A
+chosen page needs all its widths, whatever the region or the text. If damage or a missing width
+stops the listing, a match counts only if it was complete before that.
+
 ## Pixels
 `--dpi` is 300 unless you choose another, up to 1,000,000 and with up to three decimal places. The
 file's magnification applies too. Lengths round to the nearest pixel, with halves away from zero.
@@ -90,11 +119,17 @@ bytes: [linking](src/linking.stet), [opcodes](src/opcodes.stet) and
 - **Backpointers.** The `ok:` line and exit code 0 are only given for a file whose backpointers all
   match, where a page's real start is found by stepping through the bytes from the first. If they
   all match, none is blamed.
-- **The listing.** Every page, font, character, rule and special is found once, in order, with its
-  offset and its operands. Each mark has the font and the position, in file units and in pixels,
-  that the commands before it give by the rules in "Pixels". The listing only stops early at damage
-  or at a missing width, and has all that comes before it. Passing each one on to the report, and
-  turning it into text, are only tested.
+- **The listing.** Every font, every chosen page and every mark on such a page is found once, in
+  order, with its offset and its operands. Each mark has the font and the position, in file units
+  and in pixels, that the commands before it give by the rules in "Pixels". The listing only stops
+  early at damage or at a missing width, and has all that comes before it. Passing each one on to
+  the report, and turning it into text, are only tested.
+- **Choosing pages.** A page is chosen just when it passes `--pages` and `--counts`. If no width is
+  missing, choosing [only takes out](src/choice_rules.stet) the other pages and their marks. No
+  choice changes which commands are refused under "Refusals", unless a position leaves the range.
+- **Regions and matches.** A mark is judged to be in the region just when one of its pixels is. The
+  search reports a match just when the codes that it has been given for a page end with the text.
+  Printing the right lines from those two answers is only tested.
 - **Push and pop.** A pop restores the position, the pixel position and the four stored spacings
   that its push saved, whatever the page does between the two.
 - **Pixels.** The scale follows from the file's units and the resolution, rounding is exact, and a
@@ -103,20 +138,20 @@ bytes: [linking](src/linking.stet), [opcodes](src/opcodes.stet) and
 - **Widths.** A character that's set moves by the width that's found in the table. Reading the
   table, spelling a font's name and looking it up are only tested.
 - **Missing widths.** Nothing is listed from the first character whose width isn't found. Each
-  missing width that's needed before any damage is named once, where it's first set, and none that
-  the table has. With a table that has those too, [none is missing](src/missing_rules.stet) up to
-  that point. Passing each one on to standard error, turning it into text, and naming none from
-  beyond the damage are only tested.
+  missing width that's needed before any damage is named once, where it's first set on a chosen
+  page, and none that the table has. With a table that has those too,
+  [none is missing](src/missing_rules.stet) up to that point. Passing each one on to standard error,
+  turning it into text, and naming none from beyond the damage are only tested.
 - **Refusals.** Once a command on a page has been read and found in its right section, it's refused
   just when it has no font, unbalances or overfills the stack, selects an undefined font, defines
-  one wrongly, or leaves the 32-bit range before any width is missing. That damage is placed at that
-  command, and no damage is placed beyond the file's end.
+  one wrongly, or leaves the 32-bit range on a chosen page before any width is missing. That damage
+  is placed at that command, and no damage is placed beyond the file's end.
 - **The terminal.** Each line of the report, and each description of damage, is printable ASCII.
 - **Lost output.** If a write of the report fails, the exit code isn't 0 or 1.
 - **No crash or hang.** Neither file is read beyond 2 GiB. The check of a file's sections and
   pointers ends on any file, and so does carrying out any one command. No index or arithmetic in the
   program's own code can fail. This assumes that memory doesn't run out, and that a count of pages
-  fits in 64 bits.
+  or marks fits in 64 bits.
 
 **Checked at run time:** that `hh` fits in 128 bits.
 
@@ -124,12 +159,14 @@ bytes: [linking](src/linking.stet), [opcodes](src/opcodes.stet) and
 - That a sound file is accepted, beyond "Refusals", and that the other kinds of damage are found:
   commands that are cut short or misplaced, the preamble, the postamble's totals and fonts, and the
   padding.
-- That a whole run tells of the same damage, in the same words, whatever the table lacks.
+- That a whole run tells of the same damage, in the same words, whatever the table lacks and
+  whatever is chosen.
+- Reading the four options' values, which lines a narrowed report prints, and its `listed:` line.
 - The wording and layout of the report and the messages, the exact offset of the other kinds of
   damage, the escapes in the other messages, and the choice between exit codes 1 and 2.
 
-The tests compare generated pages and tables with a plain model, try each opcode in each section,
-change each byte of the example in every way, list a book of three million characters, and name a
-million missing widths. Their files were all assembled by hand or by the tests, and none was written
-by TeX. So a misreading of the format that the code, the claims and the tests all share would go
-unnoticed.
+The tests compare generated pages, tables and mixes of options with plain models, try each opcode in
+each section, change each byte of the example in every way, list and search a book of three million
+characters, and name a million missing widths. Their files were all assembled by hand or by the
+tests, and none was written by TeX. So a misreading of the format that the code, the claims and the
+tests all share would go unnoticed.
