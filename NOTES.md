@@ -1,7 +1,11 @@
 # Notes
 
 ## Open questions about the spec
-None.
+- **Should invisible characters that aren't control codes be escaped too?** Showing all well-formed
+  UTF-8 would break rule 6, since U+0080 to U+009F are control codes that a terminal acts on, so
+  those 32 keep their escapes. I took "control codes" in Unicode's sense, and no wider. So direction
+  marks and overrides, such as U+202E, and the separators U+2028 and U+2029 are shown as text. They
+  can change how the quoted text looks, which is the last thing on its line.
 
 ## Rules that must always hold
 1. A file is never called sound unless each backpointer gives the byte where that page really
@@ -20,6 +24,8 @@ None.
 8. Nothing is listed at a position that depends on a missing width.
 9. For a sound file, every line of a narrowed report but `listed:` is a line of the full report,
    unchanged and in the same order, and none that I asked for is left out.
+10. Undoing the escapes between the quotes of a special or the comment gives back exactly the bytes
+    that the file has. So two different specials never print the same bytes.
 
 ## Other rules
 - Besides a wrong pointer, these are damage: a command that's cut short, undefined or in the wrong
@@ -33,8 +39,10 @@ None.
 - A character that's put, and not set, doesn't move the position, so it needs no width.
 - A code above 255 needs its own line in the table. DVItype would use the width of its lowest byte.
 - A table that gives one character twice is refused, even if the widths agree.
-- Names, comments and specials are printed in ASCII, with escapes such as `\x1b`. In a font's name a
-  space is `\x20` and `#` is `\x23`, and an empty name is `""`.
+- In a special and in the comment, each read alone, well-formed UTF-8 is shown as text, unless it's
+  a control code. Every other byte above 127 is escaped, as in `\xe9`.
+- A font's name is printed in ASCII, with escapes such as `\x1b`. In it a space is `\x20` and `#` is
+  `\x23`, and an empty name is `""`.
 - A number in `--pages`, `--counts` or `--region` may have leading zeros, but no `+` and no spaces.
 - In `--find`, an escape's `x` is lower case, and a space inside an escape is refused. `\x20` isn't
   ignored: it finds code 32. A character whose code is above 255 or below 0 matches nothing.
