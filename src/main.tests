@@ -303,10 +303,93 @@ test "the file's own text can't reach the terminal unescaped" with scenarios {
   })
 }
 
+// Returns the example with another comment and special, of the same sizes.
+fn hello_with(comment: Str, special: Str) -> List<u8> {
+  patched(patched(hello, 15, hex(comment)), 167, hex(special))
+}
+
+// Returns lines of the example's report, with another comment and special between the quotes.
+fn showing(lines: Str, comment: Str, special: Str) -> Text {
+  lines.replace("hello", comment).replace("color push Red", special)
+}
+
+fn hello_in_utf8() -> List<u8> {
+  hello_with("636166c3a9", "4d61c39f 20 e59bb3 20 f09d9bbc 21")
+}
+
+test "UTF-8 of two, three and four bytes is shown as text, in any listing" with scenarios {
+  (size, options, exit_code, lines) = each<(Int, Str, u8, Text)>(
+    (hello.size, "", 0, hello_report.utf8_lossy()),
+    (hello.size, "--region 0,0,0,0", 0, narrowed([0, 120, 165], 1, 1).stdout),
+    (190, "", 1, report_before(188)),
+  )
+
+  with_files(hello_in_utf8()[..size], hello_widths, () => {
+    run = run_command("in.dvi -w table {options}")
+    expect run.exit_code == exit_code and run.stdout == showing(lines, "café", "Maß 図 𝛼!")
+  })
+}
+
+test "what isn't well formed keeps its escapes, and spoils no text beside it" with scenarios {
+  (file, comment, special) = each<(List<u8>, Str, Str)>(
+    (
+      hello_with("68656c6c6f", "e9 41 c0af eda080 f4908080 e282 22"),
+      "hello",
+      `\xe9A\xc0\xaf\xed\xa0\x80\xf4\x90\x80\x80\xe2\x82\"`,
+    ),
+    (
+      hello_with("61626364 c3", "e2 c3a9 a9 5c786539 0a e282ac 20 c3"),
+      `abcd\xc3`,
+      `\xe2é\xa9\\xe9\n€ \xc3`,
+    ),
+  )
+
+  with_files(file, hello_widths, () => {
+    expect run_command("in.dvi -w table")
+      == CommandResult { stdout: showing(hello_report.utf8_lossy(), comment, special) }
+  })
+}
+
+test "a control code keeps its escapes, though it's well formed" with scenarios {
+  with_files(hello_with("c285 61 c280", "c29b 324a c29d 303b c3a9 c29c c29f"), hello_widths, () => {
+    special = `\xc2\x9b2J\xc2\x9d0;é\xc2\x9c\xc2\x9f`
+    expect run_command("in.dvi -w table").stdout
+      == showing(hello_report.utf8_lossy(), `\xc2\x85a\xc2\x80`, special)
+  })
+}
+
+test "a font's name keeps its escapes, in the report and in messages" with scenarios {
+  name = `c\xc3\xa910`
+  with_files(patched(patched(hello, 85, "cé10"), 233, "cé10"), "", () => {
+    expect run_command("in.dvi --pages none")
+      == CommandResult { stdout: narrowed([0], 0, 0).stdout.replace("cmr10", name) }
+    run = run_command("in.dvi -w table --pages 2")
+    expect run.exit_code == 2 and run.stderr == no_width(name, 50, 186)
+
+    scenarios.write_file("table", hello_widths.replace("cmr10", name))
+    expect run_command("in.dvi -w table")
+      == CommandResult { stdout: hello_report.utf8_lossy().replace("cmr10", name) }
+  })
+}
+
+test "UTF-8 changes no refusal" with scenarios {
+  (file, arguments, exit_code, words) = each<(Str, Str, u8, Str)>(
+    ("÷ Maß 図\n", "in.dvi", 1, "damaged at byte 0"),
+    ("Hello world\n", "in.dvi --find café", 2, "--find"),
+    ("Hello world\n", `in.dvi --find 'caf\xc3\xa9'`, 1, "damaged at byte 0"),
+    ("", "résumé.dvi", 2, "résumé.dvi"),
+  )
+
+  with_files(file, "", () => {
+    run = run_command("{arguments} -w table")
+    expect run.exit_code == exit_code and run.stdout == "" and run.stderr.contains(words)
+  })
+}
+
 // Every byte but 0, which leaves few enough for a comment or a name to hold.
 fn all_bytes() -> List<u8> { List.filled_by(255, i => u8(i + 1)) }
 
-test "whatever bytes a file holds, it gets one line of plain ASCII for each thing" with scenarios {
+test "bytes that spell no UTF-8 get one line of plain ASCII for each thing" with scenarios {
   special = hex("ef ff") + all_bytes()
   characters = List.filled_by(256, code => hex("85") + number(code, 1)).join([])
   page = special + hex("ab") + characters

@@ -1,14 +1,21 @@
 // The report's layout. Each line has a command's byte offset, what it is, and then named values.
-import codec
 import ./ascii
 import ./commands { Units }
+import ./escaping
 import ./inspector { Finding, Place }
 import ./pixels { Resolution }
 import ./sieve { Tally }
 import ./widths { MissingWidth }
 
 pub fn line(offset: Size, finding: Finding, resolution: Resolution) -> Text {
-  claim ascii.is_plain_line(result.bytes)
+  claim escaping.is_safe_line(result.bytes)
+
+  // Only the file's own UTF-8, in the comment or a special, takes a line beyond ASCII.
+  claim match finding {
+    :preamble(preamble) if not preamble.comment.is_ascii() => true
+    :special(_, bytes) if not bytes.is_ascii() => true
+    else => ascii.is_plain_line(result.bytes)
+  }
 
   description = match finding {
     :preamble(preamble) => "preamble version={preamble.version} {units_text(preamble.units)}"
@@ -77,8 +84,4 @@ fn as_ascii(code: i32) -> Text {
   if u8.of(code) is some(byte) and byte is '!'..='~' { " ({Char(byte)})" } else { "" }
 }
 
-fn quoted(bytes: [u8]) -> Text {
-  claim ascii.is_plain(result.bytes)
-
-  "\"{codec.escape_bytes(bytes)}\""
-}
+fn quoted(bytes: [u8]) -> Text { "\"{escaping.as_text(bytes)}\"" }

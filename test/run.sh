@@ -22,6 +22,13 @@ expect_text() {
 expect_exit 0 "$PROGRAM" "$examples/hello.dvi" --widths "$examples/widths.txt"
 diff "$examples/hello.out" out
 
+# The report is in UTF-8, whatever the locale.
+{ head -c 167 "$examples/hello.dvi"; printf 'PSfile=Maß.ps'; tail -c +182 "$examples/hello.dvi"; } > utf8.dvi
+for locale in C C.UTF-8 de_DE.ISO-8859-1; do
+  expect_exit 0 env LC_ALL=$locale "$PROGRAM" utf8.dvi --widths "$examples/widths.txt"
+  sed 's/color push Red/PSfile=Maß.ps/' "$examples/hello.out" | diff - out
+done
+
 # The file may come from a pipe, and the complaint follows the lines that could be listed.
 head -c 150 "$examples/hello.dvi" | "$PROGRAM" /dev/stdin -w "$examples/widths.txt" > both 2>&1 ||
   echo "exit $?" >> both
