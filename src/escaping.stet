@@ -1,22 +1,31 @@
 // Turns the bytes of a special or the comment into the text between its quotes.
 import codec
 import ./ascii
+import ./spelling
 
 // Below this are ASCII and then U+0080 to U+009F, which are control codes that a terminal acts on.
 const first_shown = 0xa0
 
 // Shows well-formed UTF-8 as the text that it spells, and escapes the bytes between as ASCII.
 pub fn as_text(bytes: [u8]) -> Text {
-  claim is_safe(result.bytes)
+  claim result.bytes == spelling.spelled(bytes, 0)
+  claim spelling.unescaped(result.bytes) == bytes by { spelling.reads_back(bytes, 0) }
+  claim spelling.is_safe(result.bytes) by { spelling.has_no_control_code(bytes, 0) }
   claim if bytes.is_ascii() { ascii.is_plain(result.bytes) }
 
-  if bytes.is_ascii() { return codec.escape_bytes(bytes) }
+  if bytes.is_ascii() { return escape_run(bytes, 0, bytes.size) }
 
   var text = "", written = 0, at = 0
   while at < bytes.size {
+    invariant 0 <= written <= at <= bytes.size and spelling.has_no_text(bytes, written, at)
+    invariant text.bytes + spelling.spelled(bytes, written) == spelling.spelled(bytes, 0)
+
     if bytes.decode_char(at) is some((character, size)) and Int(character) >= first_shown {
-      text.add(codec.escape_bytes(bytes[written..at]))
+      if written < at { text.add(escape_run(bytes, written, at)) }
+      prove spelling.spelled(bytes, at) == bytes[at..at + size] + spelling.spelled(bytes, at + size)
+      spec before = text.bytes
       text.push_char(character)
+      prove text.bytes == before + bytes[at..at + size]
       at += size
       written = at
     } else {
@@ -24,18 +33,17 @@ pub fn as_text(bytes: [u8]) -> Text {
     }
   }
 
-  text.add(codec.escape_bytes(bytes[written..]))
+  text.add(escape_run(bytes, written, at))
   text
 }
 
-// A terminal that reads UTF-8 finds no control code here. Those are the bytes below a space, DEL,
-// and 0xc2 followed by 0x80 to 0x9f. Nor can what's added after the text complete one.
-pub spec fn is_safe(text: [u8]) -> Bool {
-  every at, byte in text {
-    byte >= ' ' and byte != 0x7f and (byte != 0xc2 or at + 1 < text.size and text[at + 1] > 0x9f)
+fn escape_run(bytes: [u8], from: Size, to: Size) -> Text {
+  proved require spelling.has_no_text(bytes, from, to)
+  claim result.bytes + spelling.spelled(bytes, to) == spelling.spelled(bytes, from) by {
+    spelling.run_is_escaped(bytes, from, to)
   }
-}
 
-pub spec fn is_safe_line(text: [u8]) -> Bool {
-  text.last() == '\n' and is_safe(text[..text.size - 1])
+  claim ascii.is_plain(result.bytes)
+
+  codec.escape_bytes(bytes[from..to])
 }

@@ -1,20 +1,26 @@
 // The report's layout. Each line has a command's byte offset, what it is, and then named values.
 import ./ascii
-import ./commands { Units }
+import ./commands { Preamble, Units }
 import ./escaping
 import ./inspector { Finding, Place }
 import ./pixels { Resolution }
 import ./sieve { Tally }
+import ./spelling
 import ./widths { MissingWidth }
 
 pub fn line(offset: Size, finding: Finding, resolution: Resolution) -> Text {
-  claim escaping.is_safe_line(result.bytes)
+  claim spelling.is_safe_line(result.bytes)
 
   // Only the file's own UTF-8, in the comment or a special, takes a line beyond ASCII.
   claim match finding {
     :preamble(preamble) if not preamble.comment.is_ascii() => true
     :special(_, bytes) if not bytes.is_ascii() => true
     else => ascii.is_plain_line(result.bytes)
+  }
+
+  // Their lines end with the whole of their text.
+  claim if finding is :preamble(Preamble { comment: bytes, .. }) | :special(_, bytes) {
+    result.bytes.ends_with(['"'] + spelling.spelled(bytes, 0) + ['"', '\n'])
   }
 
   description = match finding {
