@@ -37,12 +37,10 @@ pub fn as_text(bytes: [u8]) -> Text {
   text
 }
 
+// Escapes a run of bytes in which no character is to be shown.
 fn escape_run(bytes: [u8], from: Size, to: Size) -> Text {
   proved require spelling.has_no_text(bytes, from, to)
-  claim result.bytes + spelling.spelled(bytes, to) == spelling.spelled(bytes, from) by {
-    spelling.run_is_escaped(bytes, from, to)
-  }
-
+  claim result.bytes + spelling.spelled(bytes, to) == spelling.spelled(bytes, from)
   claim ascii.is_plain(result.bytes)
 
   codec.escape_bytes(bytes[from..to])

@@ -75,14 +75,6 @@ pub spec fn is_safe_line(text: [u8]) -> Bool {
   text.last() == '\n' and is_safe(text[..text.size - 1])
 }
 
-pub proof fn run_is_escaped(bytes: [u8], from: Int, to: Int) {
-  require has_no_text(bytes, from, to)
-  claim bytes[from..to].flat_map(byte => escaped(byte)) + spelled(bytes, to) == spelled(bytes, from)
-  decreases to - from
-
-  if from < to { run_is_escaped(bytes, from, to - 1) }
-}
-
 pub proof fn has_no_control_code(bytes: [u8], at: Int) {
   require 0 <= at <= bytes.size
   claim is_safe(spelled(bytes, at))
@@ -92,16 +84,9 @@ pub proof fn has_no_control_code(bytes: [u8], at: Int) {
   if begins_text(bytes, at) {
     end = at + utf8_width(bytes[at])
     has_no_control_code(bytes, end)
-    join_is_safe(bytes[at..end], spelled(bytes, end))
   } else {
     has_no_control_code(bytes, at + 1)
-    join_is_safe(escaped(bytes[at]), spelled(bytes, at + 1))
   }
-}
-
-proof fn join_is_safe(first: [u8], second: [u8]) {
-  require is_safe(first), is_safe(second)
-  claim is_safe(first + second)
 }
 
 pub proof fn reads_back(bytes: [u8], at: Int) {
@@ -116,15 +101,10 @@ pub proof fn reads_back(bytes: [u8], at: Int) {
     text_reads_back(bytes[at..end], spelled(bytes, end))
   } else {
     reads_back(bytes, at + 1)
-    escape_reads_back(bytes[at], spelled(bytes, at + 1))
   }
 }
 
 proof fn text_reads_back(text: [u8], rest: [u8]) {
   require every byte in text { byte > 127 }
   claim unescaped(text + rest) == text + unescaped(rest)
-}
-
-proof fn escape_reads_back(byte: u8, rest: [u8]) {
-  claim unescaped(escaped(byte) + rest) == [byte] + unescaped(rest)
 }
