@@ -60,6 +60,15 @@ Each line begins with its command's byte offset. These are from [the example](ex
 - `counts` are TeX's page numbers, and `previous` is the backpointer.
 - The letter in parentheses is the code in ASCII, which may not be the font's glyph.
 
+The report is in UTF-8, whatever the locale. In a special, and in the preamble's comment,
+well-formed UTF-8 is shown as the text that it spells, with no normalizing:
+
+    165:   special h=0 v=0 hh=0 vv=0 "PSfile=Maß.eps"
+
+Any other byte above 127 is escaped, as in `\xe9`. So are control codes, even U+0080 to U+009F,
+which are well formed: U+009B is `\xc2\x9b`. The other escapes are `\t`, `\n`, `\r`, `\\`, `\'` and
+`\"`. A font's name is always in ASCII, so "cé10" is `c\xc3\xa910`.
+
 ## Narrowing the report
 Four options narrow the report, alone or together. A page has to pass both of the first two. A mark
 on such a page, which is a character, a rule or a special, has to pass both of the others.
@@ -112,8 +121,8 @@ Every standard command, opcodes 0 to 249, is read. These aren't covered:
 
 ## What's proved, and what's tested
 The claims compare the program with a second account of the format, which starts from the file's
-bytes: [linking](src/linking.stet), [opcodes](src/opcodes.stet) and
-[typesetting](src/typesetting.stet).
+bytes: [linking](src/linking.stet), [opcodes](src/opcodes.stet),
+[typesetting](src/typesetting.stet) and [spelling](src/spelling.stet).
 
 **Proved, for every file:**
 - **Backpointers.** The `ok:` line and exit code 0 are only given for a file whose backpointers all
@@ -123,7 +132,9 @@ bytes: [linking](src/linking.stet), [opcodes](src/opcodes.stet) and
   order, with its offset and its operands. Each mark has the font and the position, in file units
   and in pixels, that the commands before it give by the rules in "Pixels". The listing only stops
   early at damage or at a missing width, and has all that comes before it. Passing each one on to
-  the report, and turning it into text, are only tested.
+  the report, and turning it into text, are only tested, apart from what follows on quoted text.
+- **Quoted text.** A special's line, and the preamble's, ends with its own bytes in quotes, shown as
+  text or escaped just as "The report" says. Undoing the escapes gives back exactly those bytes.
 - **Choosing pages.** A page is chosen just when it passes `--pages` and `--counts`. If no width is
   missing, choosing [only takes out](src/choice_rules.stet) the other pages and their marks. No
   choice changes which commands are refused under "Refusals", unless a position leaves the range.
@@ -146,7 +157,9 @@ bytes: [linking](src/linking.stet), [opcodes](src/opcodes.stet) and
   just when it has no font, unbalances or overfills the stack, selects an undefined font, defines
   one wrongly, or leaves the 32-bit range on a chosen page before any width is missing. That damage
   is placed at that command, and no damage is placed beyond the file's end.
-- **The terminal.** Each line of the report, and each description of damage, is printable ASCII.
+- **The terminal.** No line of the report has a control code (U+0000 to U+001F, or U+007F to U+009F)
+  before its newline. Each line, and each description of damage, is printable ASCII, unless it shows
+  a special or a comment that isn't ASCII. Direction marks and invisible characters aren't escaped.
 - **Lost output.** If a write of the report fails, the exit code isn't 0 or 1.
 - **No crash or hang.** Neither file is read beyond 2 GiB. The check of a file's sections and
   pointers ends on any file, and so does carrying out any one command. No index or arithmetic in the
@@ -165,8 +178,8 @@ bytes: [linking](src/linking.stet), [opcodes](src/opcodes.stet) and
 - The wording and layout of the report and the messages, the exact offset of the other kinds of
   damage, the escapes in the other messages, and the choice between exit codes 1 and 2.
 
-The tests compare generated pages, tables and mixes of options with plain models, try each opcode in
-each section, change each byte of the example in every way, list and search a book of three million
-characters, and name a million missing widths. Their files were all assembled by hand or by the
-tests, and none was written by TeX. So a misreading of the format that the code, the claims and the
-tests all share would go unnoticed.
+The tests compare generated pages, tables, texts and mixes of options with plain models, try each
+opcode in each section, change each byte of the example in every way, list and search a book of
+three million characters, list a special of 60 MB, and name a million missing widths. Their files
+were all assembled by hand or by the tests, and none was written by TeX. So a misreading of the
+format that the code, the claims and the tests all share would go unnoticed.
