@@ -130,53 +130,55 @@ bytes: [linking](src/linking.stet), [opcodes](src/opcodes.stet),
   all match, none is blamed.
 - **The listing.** Every font, every chosen page and every mark on such a page is found once, in
   order, with its offset and its operands. Each mark has the font and the position, in file units
-  and in pixels, that the commands before it give by the rules in "Pixels". The listing only stops
-  early at damage or at a missing width, and has all that comes before it. Passing each one on to
-  the report, and turning it into text, are only tested, apart from what follows on quoted text.
+  and in pixels, that the commands before it give by the rules in "Pixels". If the listing stops at
+  damage or at a missing width, it has all that comes before that.
 - **Quoted text.** A special's line, and the preamble's, ends with its own bytes in quotes, shown as
   text or escaped just as "The report" says. Undoing the escapes gives back exactly those bytes.
 - **Choosing pages.** A page is chosen just when it passes `--pages` and `--counts`. If no width is
-  missing, choosing [only takes out](src/choice_rules.stet) the other pages and their marks. No
-  choice changes which commands are refused under "Refusals", unless a position leaves the range.
-- **Regions and matches.** A mark is judged to be in the region just when one of its pixels is. The
-  search reports a match just when the codes that it has been given for a page end with the text.
-  Printing the right lines from those two answers is only tested.
+  missing, a chosen page has [the same marks at the same positions](src/choice_rules.stet) as in the
+  full listing.
+- **Regions and matches.** A mark counts as in the region just when one of its pixels is. Given a
+  page's character codes in order, the search finds every match of the text, and nothing else.
 - **Push and pop.** A pop restores the position, the pixel position and the four stored spacings
   that its push saved, whatever the page does between the two.
-- **Pixels.** The scale follows from the file's units and the resolution, rounding is exact, and a
-  width is scaled to a font's size as TeX does it. No character, rule or move takes `hh` more than
-  one pixel further from `h` rounded.
-- **Widths.** A character that's set moves by the width that's found in the table. Reading the
-  table, spelling a font's name and looking it up are only tested.
+- **Pixels.** The scale follows from the file's units and the resolution, and rounding is exact.
+  Each character, rule or move adds at most one pixel to the drift between `hh` and `h` rounded.
+- **Widths.** A character that's set moves by the width that's found in the table, scaled to the
+  font's size as TeX does it.
 - **Missing widths.** Nothing is listed from the first character whose width isn't found. Each
   missing width that's needed before any damage is named once, where it's first set on a chosen
-  page, and none that the table has. With a table that has those too,
-  [none is missing](src/missing_rules.stet) up to that point. Passing each one on to standard error,
-  turning it into text, and naming none from beyond the damage are only tested.
-- **Refusals.** Once a command on a page has been read and found in its right section, it's refused
-  just when it has no font, unbalances or overfills the stack, selects an undefined font, defines
-  one wrongly, or leaves the 32-bit range on a chosen page before any width is missing. That damage
-  is placed at that command, and no damage is placed beyond the file's end.
+  page. No width that the table has is named. Once those named are added,
+  [none is missing](src/missing_rules.stet) up to that point.
+- **Faults on a page.** The check of one command finds a fault just when the command:
+  - is a character with no font selected,
+  - unbalances or overfills the stack,
+  - selects an undefined font, or defines one wrongly, or
+  - leaves the 32-bit range, on a chosen page and before any width is missing.
+
+  Only the last of these depends on the table or on which pages are chosen. Running this check on
+  every command, and reporting what it finds, are only tested.
 - **The terminal.** No line of the report has a control code (U+0000 to U+001F, or U+007F to U+009F)
-  before its newline. Each line, and each description of damage, is printable ASCII, unless it shows
-  a special or a comment that isn't ASCII. Direction marks and invisible characters aren't escaped.
+  before its newline. Apart from specials and the comment, the report is printable ASCII, and so is
+  each description of damage. Direction marks and invisible characters aren't escaped.
 - **Lost output.** If a write of the report fails, the exit code isn't 0 or 1.
-- **No crash or hang.** Neither file is read beyond 2 GiB. The check of a file's sections and
-  pointers ends on any file, and so does carrying out any one command. No index or arithmetic in the
-  program's own code can fail. This assumes that memory doesn't run out, and that a count of pages
-  or marks fits in 64 bits.
+- **No crash.** No index or arithmetic in the program's own code can fail. This assumes that memory
+  doesn't run out, and that a count of pages or marks fits in 64 bits.
+- **No hang in the check.** Neither file is read beyond 2 GiB. The check of a file's sections and
+  pointers always ends, and so does carrying out any one command.
 
 **Checked at run time:** that `hh` fits in 128 bits.
 
 **Only tested:**
-- That a sound file is accepted, beyond "Refusals", and that the other kinds of damage are found:
-  commands that are cut short or misplaced, the preamble, the postamble's totals and fonts, and the
-  padding.
-- That a whole run tells of the same damage, in the same words, whatever the table lacks and
-  whatever is chosen.
-- Reading the four options' values, which lines a narrowed report prints, and its `listed:` line.
-- The wording and layout of the report and the messages, the exact offset of the other kinds of
-  damage, the escapes in the other messages, and the choice between exit codes 1 and 2.
+- **The verdict, apart from backpointers:** that a sound file is accepted, and that any other damage
+  is reported, at the right byte. That covers the faults above, commands that are cut short or
+  misplaced, the preamble, the postamble's totals and fonts, and the padding. It's also only tested
+  that a run tells of the same damage whatever the table lacks and whatever is chosen.
+- **What goes in:** reading the options, including `--dpi`, reading the table, spelling a font's name
+  and looking up its widths.
+- **What comes out:** that each thing that's found gets printed, with the right numbers and words.
+  That covers which lines a narrowed report keeps, its `listed:` line, naming no width from beyond
+  the damage, the escapes in other messages, and the choice between exit codes 1 and 2.
+- That reading the options and the table, and narrowing and printing the report, always end.
 
 The tests compare generated pages, tables, texts and mixes of options with plain models, try each
 opcode in each section, change each byte of the example in every way, list and search a book of
