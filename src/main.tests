@@ -687,3 +687,36 @@ fn compare_with_model(
     }
   })
 }
+
+const ligature_warning =
+  `dvi-inspect: warning: --find may miss matches that are set with a ligature.`
+    + ` In cmr10, ff, fi, fl, ffi and ffl are \x0b to \x0f`
+    + "\n"
+
+test "a text with plain ff, fi or fl gets one warning, and the same report" with scenarios {
+  with_files(hello, hello_widths, () => {
+    for text in ["file", "office fly", `\x0cfl`] {
+      expect run_command("in.dvi -w table --find '{text}'")
+        == CommandResult { ..narrowed([0], 0, 0), stderr: ligature_warning }
+    }
+
+    for text in [`\x0cle`, `\xff`, `\x0file`, "of it", "File"] {
+      expect run_command("in.dvi -w table --find '{text}'") == narrowed([0], 0, 0)
+    }
+  })
+}
+
+test "the warning on ligatures comes once the options are accepted, and first" with scenarios {
+  with_files("Hello world\n", "", () => {
+    for (file, exit_code, words) in [("in.dvi", 1, "damaged at byte 0"), ("x", 2, "no such file")] {
+      run = run_command("{file} -w table --find file")
+      expect run.exit_code == exit_code and run.stdout == ""
+      expect run.stderr.strip_prefix(ligature_warning) is some(rest) and rest.contains(words)
+    }
+
+    for options in ["--find file", "-w table --find file --pages 0", `-w table --find 'file\'`] {
+      run = run_command("in.dvi {options}")
+      expect run.exit_code == 2 and not run.stderr.contains("warning:")
+    }
+  })
+}
