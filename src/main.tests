@@ -720,3 +720,33 @@ test "the warning on ligatures comes once the options are accepted, and first" w
     }
   })
 }
+
+// Returns the codes that TeX sets for a word in cmr10.
+fn with_ligatures(word: Str) -> Text {
+  var codes = "{word}"
+  for (letters, code) in [("ffi", 14), ("ffl", 15), ("ff", 11), ("fi", 12), ("fl", 13)] {
+    codes = codes.replace(letters, "{Char(u8(code))}")
+  }
+
+  codes
+}
+
+test "a word that TeX has set is found, or else I'm warned" with scenarios {
+  word = List.filled_by(3, _ => each("f", "i", "l", "F", "e")).join("")
+  with_files(dvi([concat([hex("ab"), with_ligatures(word)])], font(0, "cmr10", 1)), "", () => {
+    scenarios.write_file("table", List.filled_by(128, code => "cmr10 {code} 0.5").join("\n"))
+    run = run_command("in.dvi -w table --find {word}")
+    is_found = run.stdout.contains("\nlisted: pages=1 ")
+    expect run.exit_code == 0 and run.stderr == if is_found { "" } else { ligature_warning }
+  })
+}
+
+test "neither an escape nor a space is a part of a ligature" with scenarios {
+  pieces = List.filled_by(3, _ => each("f", "i", "l", " ", `\x66`, `\x69`, `\xff`, `\x0f`))
+  has_pair = pieces[0] == "f" and pieces[1] is "f" | "i" | "l"
+    or pieces[1] == "f" and pieces[2] is "f" | "i" | "l"
+  with_files(dvi([]), "", () => {
+    run = run_command("in.dvi -w table --find 'a{pieces.join("")}'")
+    expect run.exit_code == 0 and run.stderr == if has_pair { ligature_warning } else { "" }
+  })
+}
