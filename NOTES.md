@@ -46,5 +46,7 @@
 - A number in `--pages`, `--counts` or `--region` may have leading zeros, but no `+` and no spaces.
 - In `--find`, an escape's `x` is lower case, and a space inside an escape is refused. `\x20` isn't
   ignored: it finds code 32. A character whose code is above 255 or below 0 matches nothing.
+- Letters inside an escape, or with a space between them, get no warning about ligatures. Nor does
+  a command line that's refused.
 - The argument after `--find` is its text, even if it begins with a dash.
 - A table that's given with `--pages none` is still read, and refused if it's wrong.

@@ -21,6 +21,9 @@ Damage is reported on standard error, with the offset of the command at fault:
 
     dvi-inspect: in.dvi: damaged at byte 120: this page's backpointer is 7, but the previous page starts at byte 20
 
+A warning is one line on standard error, with `warning:` in it. It changes neither the report nor
+the exit code.
+
 ## The width table
 Each line has a font's name as the report prints it, a character's code in decimal, and its width
 as a fraction of the font's size. That's the `CHARWD` that `tftopl` prints, so one line serves the
@@ -87,6 +90,10 @@ on such a page, which is a character, a rule or a special, has to pass both of t
 TeX sets "fi" in cmr10 as one ligature, whose code is 12, so this finds "file" on page 37:
 
     tmp/dvi-inspect book.dvi --widths table --pages 37 --find '\x0cle'
+
+So a text with `ff`, `fi` or `fl` as plain letters, side by side, gets a warning that matches may be
+missed, before any file is read. It gives cmr10's codes: `\x0b` to `\x0f` for ff, fi, fl, ffi and
+ffl. Other fonts have other codes, and other ligatures, such as `--` for a dash, get no warning.
 
 A narrowed report has the preamble's line, each chosen page's and its kept marks', and all from the
 postamble on. With `--region` or `--find`, a page that keeps no mark gets no line. Just before the

@@ -105,6 +105,10 @@ fn main() -> u8 {
 
 fn run(options: Options) -> u8 {
   selection = options.selection()
+  if options.find is some(given) and search.has_ligature_letters(given.text()) {
+    warn(none, report.ligatures)
+  }
+
   file = read_dvi(options.file.path())
   table = if options.widths is some(given) { read_widths(given.path()) } else { Widths() }
 
@@ -178,3 +182,6 @@ fn complain(exit_code: u8, about: cli.File?, message: Str) -> u8 {
   file = about else return io.report(exit_code, "dvi-inspect: {line}")
   io.report(exit_code, "dvi-inspect: {file}: {line}")
 }
+
+// A warning changes neither the report nor the exit code.
+fn warn(about: cli.File?, message: Str) { _ = complain(0, about, "warning: {message}") }

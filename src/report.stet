@@ -65,6 +65,10 @@ pub fn missing_width(offset: Size, missing: MissingWidth) -> Text {
   "no width for {missing.font_name} {missing.code}, which is set at byte {offset}"
 }
 
+// The warning for a text that has the letters of a ligature.
+pub const ligatures = "--find may miss matches that are set with a ligature."
+  + ` In cmr10, ff, fi, fl, ffi and ffl are \x0b to \x0f`
+
 fn dpi_text(resolution: Resolution) -> Text {
   claim ascii.is_plain(result.bytes)
 

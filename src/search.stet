@@ -23,6 +23,20 @@ pub fn parse(text: Str) -> Codes? {
   Codes.of(codes)
 }
 
+// Whether a text that `parse` accepts has ff, fi or fl as plain letters, side by side.
+pub fn has_ligature_letters(text: Str) -> Bool {
+  var rest = text.bytes
+  while not rest.is_empty() {
+    match rest {
+      ['f', 'f' | 'i' | 'l', ..] => return true
+      ['\\', 'x', _, _, ..] => rest = rest[4..]
+      else => rest = rest[1..]
+    }
+  }
+
+  false
+}
+
 pub type Search {
   wanted: Codes,
 
