@@ -750,3 +750,37 @@ test "neither an escape nor a space is a part of a ligature" with scenarios {
     expect run.exit_code == 0 and run.stderr == if has_pair { ligature_warning } else { "" }
   })
 }
+
+test "an option that's given twice is refused by its name, before any file is read" with scenarios {
+  (options, name) = each(
+    ("-w table --pages 1 --pages 2", "--pages"),
+    ("-w table --pages=1 --counts 1 --pages 1", "--pages"),
+    ("-w table --widths table", "--widths"),
+    ("--widths x -wtable", "--widths"),
+    ("-w table -r 300 --dpi 300", "--dpi"),
+    ("-w table --dpi 72 -r600", "--dpi"),
+    ("-w table --counts 1 --counts 1", "--counts"),
+    ("-w table --region 0,0,0,0 --region 0,0,1,1", "--region"),
+    ("-w table --find file --find file", "--find"),
+    ("-w table --find --find --find a", "--find"),
+  )
+
+  with_files(hello, hello_widths, () => {
+    expect run_command("{each("in.dvi", "absent.dvi")} {options}") == CommandResult {
+      exit_code: 2,
+      stderr: "dvi-inspect: {name} was given twice (see --help)\n",
+    }
+  })
+}
+
+test "the argument after --find is its text, and not a second option" with scenarios {
+  with_files(hello, hello_widths, () => {
+    expect run_command("in.dvi -w table --find {each("--find", "-w", "--widths=table")}").stdout
+      == narrowed([0], 0, 0).stdout
+  })
+
+  with_files("Hello world\n", "", () => {
+    run = run_command("in.dvi -w table --find --find")
+    expect run.exit_code == 1 and run.stdout == "" and run.stderr.contains("damaged at byte 0")
+  })
+}
