@@ -26,6 +26,7 @@
    unchanged and in the same order, and none that I asked for is left out.
 10. Undoing the escapes between the quotes of a special or the comment gives back exactly the bytes
     that the file has. So two different specials never print the same bytes.
+11. No option that I give is dropped without my being told.
 
 ## Other rules
 - Besides a wrong pointer, these are damage: a command that's cut short, undefined or in the wrong

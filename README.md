@@ -21,6 +21,9 @@ Damage is reported on standard error, with the offset of the command at fault:
 
     dvi-inspect: in.dvi: damaged at byte 120: this page's backpointer is 7, but the previous page starts at byte 20
 
+An option that's given twice is refused with 2, before any file is read, even if the values agree.
+`-w` and `--widths` are one option, and so are `-r` and `--dpi`.
+
 A warning is one line on standard error, with `warning:` in it. It changes neither the report nor
 the exit code.
 

@@ -91,7 +91,7 @@ fn main() -> u8 {
   // Apart from `--help`, only a file that earns the `ok:` line exits with 0.
   claim if result == 0 { report.verdict called or cli.report called }
 
-  options = cli.read<Options>("dvi-inspect") catch e { return cli.report(e) }
+  options = cli.read<Options>("dvi-inspect", reject_repeats: true) catch e { return cli.report(e) }
   run(options) catch e {
     match e {
       io.Error(error) => io.report(exit_cannot_inspect, "dvi-inspect: {error}")
