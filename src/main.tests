@@ -784,3 +784,55 @@ test "the argument after --find is its text, and not a second option" with scena
     expect run.exit_code == 1 and run.stdout == "" and run.stderr.contains("damaged at byte 0")
   })
 }
+
+fn zeros_warning(offset: Int) -> Text {
+  "dvi-inspect: in.dvi: warning: 64 or more commands in a row are zeros from byte {offset},"
+    + " so this page may have been overwritten\n"
+}
+
+// Returns the example with zeros before the end of page 2, and the trailer's pointer mended.
+fn hello_with_zeros(count: Int) -> List<u8> {
+  mended = patched(hello, 239, number(188 + count))
+  concat([mended[..187], List.filled(count, u8(0)), mended[187..]])
+}
+
+test "64 zeros in a row get one warning, on any page and with any table" with scenarios {
+  (count, warning) =
+    each<(Int, Text)>((63, ""), (64, zeros_warning(187)), (200, zeros_warning(187)))
+  with_files(hello_with_zeros(count), hello_widths, () => {
+    for options in ["--pages none", "--pages 1"] {
+      run = run_command("in.dvi -w table {options}")
+      expect run.exit_code == 0 and run.stderr == warning
+      expect run.stdout.ends_with("\nok: 2 pages, and every backpointer matches\n")
+    }
+
+    expect run_command("in.dvi -w table") == CommandResult {
+      exit_code: 2,
+      stdout: report_before(188),
+      stderr: no_width("cmr10", 0, 187) + warning,
+    }
+
+    scenarios.write_file("table", concat([hello_widths, "cmr10 0 0.625"]))
+    full = run_command("in.dvi -w table")
+    expect full.exit_code == 0 and full.stderr == warning and full.stdout.count("code=0\n") == count
+  })
+}
+
+test "zeros are told of as far as the check goes, and before the damage" with scenarios {
+  far = "92 7fffffc0"  // From here, the 64th character that's one unit wide goes too far.
+  (page, size, warning, damaged_at) = each<(Str, Int, Text, Int)>(
+    ("ab", 78 + 64, zeros_warning(78), 78 + 64),
+    ("ab", 78 + 63, "", 78 + 63),
+    ("8a", 300, "", 78),
+    ("ab 8e", 300, "", 78),
+    ("ab {far}", 300, zeros_warning(83), 83 + 63),
+    ("ab {far} 01", 300, "", 84 + 62),
+  )
+
+  file = dvi([hex(page) + List.filled(300, u8(0))], font(0, "f", 2))
+  with_files(file[..size], table_of([[true; 2]; 2]), () => {
+    run = run_command("in.dvi -w table")
+    expect run.exit_code == 1 and run.stderr.count("\n") == warning.count("\n") + 1
+    expect run.stderr.starts_with("{warning}dvi-inspect: in.dvi: damaged at byte {damaged_at}: ")
+  })
+}
