@@ -8,6 +8,7 @@ import ./opcodes
 import ./page_choice { PageChoice }
 import ./pen { Pen }
 import ./pixels { Extent, Pixels, Resolution, Scale }
+import ./stretches
 import ./structure
 import ./transcript { Transcript }
 import ./typesetting { Entry, Machine, Item, Point }
@@ -61,7 +62,7 @@ fn list_findings<E>(
   edit transcript: Transcript,
   tell: fn(Size, Notice) fails E,
 ) -> Int fails E | Damage | IncompleteTable {
-  proved require transcript.entries.is_empty()
+  proved require transcript.entries.is_empty() and transcript.zeros.is_empty()
   claim if succeeds { linking.is_linked(file) }
   claim if fails Damage { problem: :wrong_pointer(_, _, _), .. } { not linking.is_linked(file) }
   claim if fails Damage(damage) { 0 <= damage.offset <= file.size }
@@ -83,6 +84,20 @@ fn list_findings<E>(
   // The file is only called sound if no width is missing, and the table only blamed if one is.
   claim if succeeds { not transcript.names_a_width() }
   claim if fails IncompleteTable {} { transcript.names_a_width() }
+
+  // Each stretch of zeros is told of once, whatever the table and the choice, and nothing else is.
+  // Damage hides none whose first 64 commands come before it, and none is told of from beyond it.
+  claim transcript.zeros.is_prefix_of(stretches.starts(file))
+  claim if succeeds or fails IncompleteTable {} { transcript.zeros == stretches.starts(file) }
+  claim if fails Damage(damage) {
+    every index, start in stretches.starts(file) {
+      if index < transcript.zeros.size {
+        start + 63 <= damage.offset
+      } else {
+        start + 63 >= damage.offset
+      }
+    }
+  }
 
   var inspector = Inspector(file, resolution, choice)
   spec whole = typesetting.listing(file, table, resolution, choice)

@@ -836,3 +836,66 @@ test "zeros are told of as far as the check goes, and before the damage" with sc
     expect run.stderr.starts_with("{warning}dvi-inspect: in.dvi: damaged at byte {damaged_at}: ")
   })
 }
+
+type Stretch = Int where 62 <= it <= 65
+
+// Each of the last five has a zero that's not a command, or a command that's not a zero.
+type Piece = stretch(Stretch) | zero | new_page | nop | long_zero | move | rule | special
+type Pieces = List<Piece> where it.size <= 8
+
+// Returns a sound file with these pieces, and the offset of each command that's the byte 0.
+fn file_with_zeros(pieces: Pieces) -> (List<u8>, Set<Int>) {
+  fonts = font(0, "f", 64)
+  var pages = List<List<u8>>(), body = hex("ab"), start = 15 + fonts.size + 45, zeros = Set<Int>()
+  for piece in pieces {
+    if piece == :new_page {
+      start += body.size + 46
+      pages.push(replace(edit body, hex("ab")))
+    }
+
+    count = if piece is :stretch(size) { size } else if piece == :zero { 1 } else { 0 }
+    for _ in 0..count {
+      zeros.add(start + body.size)
+      body.push(0)
+    }
+
+    body.extend(match piece {
+      :nop => hex("8a")
+      :long_zero => hex("80 00")
+      :move => hex("92 00000000")
+      :rule => hex("89 00000000 00000000")
+      :special => hex("ef 46" + "00".repeat(70))
+      :stretch(_) | :zero | :new_page => []
+    })
+  }
+
+  pages.push(body)
+  (dvi(pages, fonts), zeros)
+}
+
+fn expect_warnings_on_zeros(pieces: Pieces) {
+  (file, zeros) = file_with_zeros(pieces)
+  starts = zeros.keys().filter(
+    at => not zeros.has(at - 1) and List.filled_by(64, i => at + i).all(later => zeros.has(later))
+  )
+  with_files(file, "f 0 0.5", () => {
+    scenarios.write_file("empty", "")
+    for options in [
+      "-w table", "-w empty", "--pages none", "-w empty --pages 2", "-w table --find a",
+    ] {
+      run = run_command("in.dvi {options}")
+      warnings = run.stderr.lines().filter(line => not line.contains("no width for"))
+      expect warnings.map(line => "{line}\n") == starts.map(at => zeros_warning(at))
+    }
+  })
+}
+
+test "each stretch of zeros gets one warning, whatever the table and the options" (pieces: Pieces)
+    with scenarios {
+  expect_warnings_on_zeros(pieces)
+}
+
+test "only a command that's the byte 0 adds to a stretch of zeros" with scenarios {
+  between = each<Piece>(:zero, :new_page, :nop, :long_zero, :move, :rule, :special)
+  expect_warnings_on_zeros([:stretch(each(63, 64)), between, :stretch(each(63, 64))])
+}

@@ -2,7 +2,10 @@
 import ./inspector { Notice }
 import ./typesetting { Entry }
 
-pub type Transcript { pub readonly entries: ProofOnly<List<Entry>> = proof_only([]) }
+pub type Transcript {
+  pub readonly entries: ProofOnly<List<Entry>> = proof_only([]),
+  pub readonly zeros: ProofOnly<List<Int>> = proof_only([]),  // where each stretch of them starts
+}
 
 pub fn Transcript.new() -> Transcript { Transcript {} }
 
