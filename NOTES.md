@@ -27,6 +27,8 @@
 10. Undoing the escapes between the quotes of a special or the comment gives back exactly the bytes
     that the file has. So two different specials never print the same bytes.
 11. No option that I give is dropped without my being told.
+12. I get the same warnings about zeros whatever my table lacks and whatever I choose, unless a
+    position leaves the 32-bit range.
 
 ## Other rules
 - Besides a wrong pointer, these are damage: a command that's cut short, undefined or in the wrong
@@ -36,6 +38,9 @@
   as TeX does), and declare at least the stack depth that the pages use. It may add unused fonts.
 - The trailer has to point to the postamble, and be followed only by four or more bytes of 223.
 - A font has to be defined before it's selected, and may be defined again only in the same way.
+- A stretch of zeros gets its warning when the check reaches its 64th command, even if that one is
+  at fault. So the warning follows any missing width for those zeros, and there's none if damage
+  stops the check sooner, as it does at the first zero on a page with no font selected.
 - A file with no pages is sound.
 - A character that's put, and not set, doesn't move the position, so it needs no width.
 - A code above 255 needs its own line in the table. DVItype would use the width of its lowest byte.

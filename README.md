@@ -27,6 +27,16 @@ An option that's given twice is refused with 2, before any file is read, even if
 A warning is one line on standard error, with `warning:` in it. It changes neither the report nor
 the exit code.
 
+Zero is a valid command, so a page that a crash has overwritten with zeros may not be damaged. But
+wherever a page has 64 or more commands in a row that are each the byte 0, that stretch gets one
+warning, with the byte of its first command:
+
+    dvi-inspect: in.dvi: warning: 64 or more commands in a row are zeros from byte 4096, so this page may have been overwritten
+
+Zeros in a special or in a command's operands don't count. Every page is watched, chosen or not and
+whatever the table lacks, as far as the check goes, and any damage is told afterward. Other
+overwritten bytes that happen to be valid commands go unnoticed.
+
 ## The width table
 Each line has a font's name as the report prints it, a character's code in decimal, and its width
 as a fraction of the font's size. That's the `CHARWD` that `tftopl` prints, so one line serves the
@@ -132,7 +142,8 @@ Every standard command, opcodes 0 to 249, is read. These aren't covered:
 ## What's proved, and what's tested
 The claims compare the program with a second account of the format, which starts from the file's
 bytes: [linking](src/linking.stet), [opcodes](src/opcodes.stet),
-[typesetting](src/typesetting.stet) and [spelling](src/spelling.stet).
+[typesetting](src/typesetting.stet), [spelling](src/spelling.stet) and
+[stretches](src/stretches.stet).
 
 **Proved, for every file:**
 - **Backpointers.** The `ok:` line and exit code 0 are only given for a file whose backpointers all
@@ -167,6 +178,9 @@ bytes: [linking](src/linking.stet), [opcodes](src/opcodes.stet),
 
   Only the last of these depends on the table or on which pages are chosen. Running this check on
   every command, and reporting what it finds, are only tested.
+- **Zeros.** Each stretch of 64 or more zero commands is found once, in order, by its first byte, and
+  nothing else is, whatever the table and the choice of pages. If the check stops at damage, it has
+  found each stretch whose 64th command is before that byte, and none whose 64th is after it.
 - **The terminal.** No line of the report has a control code (U+0000 to U+001F, or U+007F to U+009F)
   before its newline. Apart from specials and the comment, the report is printable ASCII, and so is
   each description of damage. Direction marks and invisible characters aren't escaped.

@@ -13,6 +13,7 @@ import ./structure
 import ./transcript { Transcript }
 import ./typesetting { Entry, Machine, Item, Point }
 import ./widths { MissingWidth, Widths }
+import ./zeros { Zeros }
 
 // Something for the report to list.
 pub type Finding =
@@ -39,18 +40,20 @@ pub data IncompleteTable {}
 // Passes each notice and its offset to `tell`, in order, until the file ends or is found damaged.
 // The findings stop at the first missing width, but the check goes on, and passes on each missing
 // width once. A page that isn't chosen is checked too, but needs no widths, and only its fonts are
-// passed on. Returns the number of pages, chosen or not.
+// passed on. As soon as a stretch of zeros on any page is long enough, `warn_of_zeros` gets the
+// offset where it starts. Returns the number of pages, chosen or not.
 pub fn inspect<E>(
   file: [u8],
   table: Widths,
   resolution: Resolution,
   choice: PageChoice,
   tell: fn(Size, Notice) fails E,
+  warn_of_zeros: fn(Size),
 ) -> Int fails E | Damage | IncompleteTable {
   claim if succeeds { linking.is_linked(file) }
 
   var transcript = Transcript()
-  list_findings(file, table, resolution, choice, edit transcript, tell)
+  list_findings(file, table, resolution, choice, edit transcript, tell, warn_of_zeros)
 }
 
 // This is `inspect` with a transcript, so that its claims can say what has been listed.
@@ -61,6 +64,7 @@ fn list_findings<E>(
   choice: PageChoice,
   edit transcript: Transcript,
   tell: fn(Size, Notice) fails E,
+  warn_of_zeros: fn(Size),
 ) -> Int fails E | Damage | IncompleteTable {
   proved require transcript.entries.is_empty() and transcript.zeros.is_empty()
   claim if succeeds { linking.is_linked(file) }
@@ -99,16 +103,21 @@ fn list_findings<E>(
     }
   }
 
-  var inspector = Inspector(file, resolution, choice)
+  var inspector = Inspector(file, resolution, choice), watch = Zeros()
   spec whole = typesetting.listing(file, table, resolution, choice)
   spec var next = 0  // where the walk's next command starts
   page_count = structure.walk(file, (offset, command) => {
     invariant transcript.entries + inspector.yet_to_list(file, next, table) == whole
     invariant inspector.is_listing() == not transcript.names_a_width()
+    invariant stretches.are_zeros(file, next - watch.count, next)
+    invariant transcript.zeros + watch.yet_to_find(file, next) == stretches.starts(file)
+    invariant every start in transcript.zeros { start + 64 <= next }
 
     prove offset == next
     prove offset < file.size and command == opcodes.command_at(file, offset)
     spec next = opcodes.next_command(file, offset)
+    if watch.advance(file, offset) is some(start) { transcript.pass_on_zeros(start, warn_of_zeros) }
+
     if inspector.step(file, offset, command, table) is some(notice) {
       transcript.pass_on(offset, notice, tell)
     }

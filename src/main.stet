@@ -162,15 +162,22 @@ fn print_report(
 
   is_narrowed = selection.narrows()
   var narrowing = Sieve(selection)
-  page_count = inspector.inspect(file, table, options.dpi, selection.pages, (offset, notice) => {
-    match notice {
-      :finding(finding) if is_narrowed =>
-        narrowing.sift(offset, finding, (at, kept) => add(report.line(at, kept, options.dpi)))
-      :finding(finding) => add(report.line(offset, finding, options.dpi))
-      :missing_width(missing) =>
-        _ = complain(exit_cannot_inspect, options.widths, report.missing_width(offset, missing))
-    }
-  })
+  page_count = inspector.inspect(
+    file,
+    table,
+    options.dpi,
+    selection.pages,
+    (offset, notice) => {
+      match notice {
+        :finding(finding) if is_narrowed =>
+          narrowing.sift(offset, finding, (at, kept) => add(report.line(at, kept, options.dpi)))
+        :finding(finding) => add(report.line(offset, finding, options.dpi))
+        :missing_width(missing) =>
+          _ = complain(exit_cannot_inspect, options.widths, report.missing_width(offset, missing))
+      }
+    },
+    start => warn(options.file, report.overwritten(start)),
+  )
 
   if is_narrowed { add(report.tally(narrowing.listed)) }
   add(report.verdict(page_count))

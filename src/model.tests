@@ -208,14 +208,21 @@ fn compare_with_model(
   resolution = Resolution.units(1000 * dpi)
   choice = PageChoice { ranges: chosen?.map(place => PageRange { first: place, last: place }) }
   var listed = List<Text>()
-  page_count: Int? = inspector.inspect(file, table, resolution, choice, (at, notice) => {
-    match notice {
-      :finding(finding) => if finding is :character(_, _, _) | :rule(_, _, _) | :special(_, _) {
-        listed.push(report.line(at, finding, resolution))
+  page_count: Int? = inspector.inspect(
+    file,
+    table,
+    resolution,
+    choice,
+    (at, notice) => {
+      match notice {
+        :finding(finding) => if finding is :character(_, _, _) | :rule(_, _, _) | :special(_, _) {
+          listed.push(report.line(at, finding, resolution))
+        }
+        :missing_width(missing) => listed.push(report.missing_width(at, missing))
       }
-      :missing_width(missing) => listed.push(report.missing_width(at, missing))
-    }
-  }) catch IncompleteTable {} {
+    },
+    _ => {},
+  ) catch IncompleteTable {} {
     none
   }
 

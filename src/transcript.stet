@@ -25,3 +25,11 @@ pub fn Transcript.pass_on<E>(
   @entries = proof_only(@entries + [Entry { offset, item: notice.as_item() }])
   tell(offset, notice)
 }
+
+// The same goes for a stretch of zeros.
+pub fn Transcript.pass_on_zeros(edit self, start: Size, warn: fn(Size)) {
+  claim @zeros == old @zeros + [start]
+
+  @zeros = proof_only(@zeros + [start])
+  warn(start)
+}
