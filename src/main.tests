@@ -899,3 +899,34 @@ test "only a command that's the byte 0 adds to a stretch of zeros" with scenario
   between = each<Piece>(:zero, :new_page, :nop, :long_zero, :move, :rule, :special)
   expect_warnings_on_zeros([:stretch(each(63, 64)), between, :stretch(each(63, 64))])
 }
+
+test "the listed line says how many pages weren't chosen, and so had no position checked"
+    with scenarios {
+  with_files(patched(hello, 165, hex("92 7fffffff 92 7fffffff 8a8a8a8a8a8a")), hello_widths, () => {
+    full = run_command("in.dvi -w table")
+    expect full.exit_code == 1 and full.stderr.contains("damaged at byte 170: ")
+    for (options, listed) in [
+      ("--pages 1", "pages=1 marks=11 (positions not checked on 1 page)"),
+      ("--counts 1", "pages=1 marks=11 (positions not checked on 1 page)"),
+      ("--pages none", "pages=0 marks=0 (positions not checked on 2 pages)"),
+    ] {
+      run = run_command("in.dvi -w table {options}")
+      expect run.exit_code == 0 and run.stderr == ""
+      expect run.stdout.ends_with(
+        "\nlisted: {listed}\nok: 2 pages, and every backpointer matches\n"
+      )
+    }
+  })
+}
+
+test "the listed line has no such note if every page is chosen" with scenarios {
+  (file, options, listed) = each<(List<u8>, Str, Str)>(
+    (hello, "--pages 1-", "pages=2 marks=13"),
+    (hello, "--region 0,0,0,0", "pages=1 marks=1"),
+    (dvi([]), "--pages none", "pages=0 marks=0"),
+  )
+
+  with_files(file, hello_widths, () => {
+    expect run_command("in.dvi -w table {options}").stdout.contains("\nlisted: {listed}\nok: ")
+  })
+}
