@@ -930,3 +930,27 @@ test "the listed line has no such note if every page is chosen" with scenarios {
     expect run_command("in.dvi -w table {options}").stdout.contains("\nlisted: {listed}\nok: ")
   })
 }
+
+test "a narrowed run finds a page that goes too far, or counts it as unchecked" with scenarios {
+  options = [
+    each("", "--pages none", "--pages 2", "--pages 1,3-", "--pages 1-"),
+    each("", "--counts 2", "--counts *"),
+    each("", "--region 5,5,5,5", "--find a"),
+  ].join(" ")
+
+  var passed = List<Text>()  // the reports that missed the damage
+  with_files([], "", () => {
+    for far_page in 0..3 {
+      pages = List.filled_by(3, at => hex(if at == far_page { "92 7fffffff 8f 01" } else { "" }))
+      scenarios.write_file("in.dvi", dvi(pages))
+      run = run_command("in.dvi -w table {options}")
+      if run.exit_code == 0 {
+        passed.push(run.stdout)
+      } else {
+        expect run.exit_code == 1 and run.stderr.contains("doesn't fit in 32 bits")
+      }
+    }
+  })
+
+  expect passed.all(text => text.contains(" (positions not checked on {passed.size} page"))
+}

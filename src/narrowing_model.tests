@@ -27,13 +27,23 @@ fn with_commas(numbers: [Int]) -> Text { numbers.map(number => "{number}").join(
 
 // Returns the narrowed report. `full` may stop at any line.
 pub fn Wishes.narrow(self, full: [Str]) -> List<Text> {
-  var kept = List<Text>(), pages = 0, marks = 0, is_past_pages = false
+  var kept = List<Text>(), pages = 0, marks = 0, unchecked = 0, is_past_pages = false
   for at, line in full {
     if kind(line) == "postamble" { is_past_pages = true }
-    if line.starts_with("ok:") { kept.push("listed: pages={pages} marks={marks}") }
+    if line.starts_with("ok:") {
+      note = match unchecked {
+        0 => ""
+        1 => " (positions not checked on 1 page)"
+        else => " (positions not checked on {unchecked} pages)"
+      }
+
+      kept.push("listed: pages={pages} marks={marks}{note}")
+    }
+
     if is_past_pages or kind(line) == "preamble" { kept.push(line) }
-    if kind(line) != "page"
-        or not @chooses(number_after(line, "page "), number_after(line, "counts=")) {
+    if kind(line) != "page" { continue }
+    if not @chooses(number_after(line, "page "), number_after(line, "counts=")) {
+      unchecked += 1
       continue
     }
 
