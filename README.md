@@ -114,8 +114,12 @@ postamble on. With `--region` or `--find`, a page that keeps no mark gets no lin
 an error. A malformed value is refused with 2, before any file is read.
 
 The whole file is still checked. A page that isn't chosen needs no widths and names none, so **its
-positions aren't checked against the 32-bit range.** It's checked for every other kind of damage. A
-chosen page needs all its widths, whatever the region or the text. If damage or a missing width
+positions aren't checked against the 32-bit range.** It's checked for every other kind of damage. If
+there are such pages, the `listed:` line ends with how many:
+
+    listed: pages=1 marks=11 (positions not checked on 1 page)
+
+A chosen page needs all its widths, whatever the region or the text. If damage or a missing width
 stops the listing, a match counts only if it was complete before that.
 
 ## Pixels

@@ -49,7 +49,7 @@ pub fn inspect<E>(
   choice: PageChoice,
   tell: fn(Size, Notice) fails E,
   warn_of_zeros: fn(Size),
-) -> Int fails E | Damage | IncompleteTable {
+) -> Size fails E | Damage | IncompleteTable {
   claim if succeeds { linking.is_linked(file) }
 
   var transcript = Transcript()
@@ -65,7 +65,7 @@ fn list_findings<E>(
   edit transcript: Transcript,
   tell: fn(Size, Notice) fails E,
   warn_of_zeros: fn(Size),
-) -> Int fails E | Damage | IncompleteTable {
+) -> Size fails E | Damage | IncompleteTable {
   proved require transcript.entries.is_empty() and transcript.zeros.is_empty()
   claim if succeeds { linking.is_linked(file) }
   claim if fails Damage { problem: :wrong_pointer(_, _, _), .. } { not linking.is_linked(file) }

@@ -179,7 +179,10 @@ fn print_report(
     start => warn(options.file, report.overwritten(start)),
   )
 
-  if is_narrowed { add(report.tally(narrowing.listed)) }
+  if is_narrowed {
+    add(report.tally(narrowing.listed, page_count - narrowing.chosen_pages))
+  }
+
   add(report.verdict(page_count))
 }
 

@@ -362,7 +362,7 @@ test "a font's name keeps its escapes, in the report and in messages" with scena
   name = `c\xc3\xa910`
   with_files(patched(patched(hello, 85, "cé10"), 233, "cé10"), "", () => {
     expect run_command("in.dvi --pages none")
-      == CommandResult { stdout: narrowed([0], 0, 0).stdout.replace("cmr10", name) }
+      == CommandResult { stdout: narrowed([0], 0, 0, "2 pages").stdout.replace("cmr10", name) }
     run = run_command("in.dvi -w table --pages 2")
     expect run.exit_code == 2 and run.stderr == no_width(name, 50, 186)
 
@@ -468,15 +468,16 @@ fn lines_at(offsets: [Int]) -> Text {
 }
 
 // The result of a narrowed run on the example that lists these lines before the postamble.
-fn narrowed(offsets: [Int], pages: Int, marks: Int) -> CommandResult {
-  ending = "listed: pages={pages} marks={marks}\nok: 2 pages, and every backpointer matches\n"
+fn narrowed(offsets: [Int], pages: Int, marks: Int, unchecked: Str? = none) -> CommandResult {
+  note = if unchecked is some(count) { " (positions not checked on {count})" } else { "" }
+  ending = "listed: pages={pages} marks={marks}{note}\nok: 2 pages, and every backpointer matches\n"
   CommandResult { stdout: lines_at(offsets) + lines_at([188, 217, 238]) + ending }
 }
 
 test "a chosen page needs only its own widths" with scenarios {
   options = each("--pages 2", "--pages 9,2-,2", "--counts 2.*.0", "--pages 1-2 --counts 2")
   with_files(hello, "cmr10 50 0.500002", () => {
-    expect run_command("in.dvi -w table {options}") == narrowed([0, 120, 165, 186], 1, 2)
+    expect run_command("in.dvi -w table {options}") == narrowed([0, 120, 165, 186], 1, 2, "1 page")
   })
 }
 
@@ -488,7 +489,7 @@ test "choosing no page isn't an error" with scenarios {
     "-w table --counts -1",
   )
   with_files(hello, "", () => {
-    expect run_command("in.dvi {options}") == narrowed([0], 0, 0)
+    expect run_command("in.dvi {options}") == narrowed([0], 0, 0, "2 pages")
   })
 }
 

@@ -47,18 +47,19 @@ pub fn line(offset: Size, finding: Finding, resolution: Resolution) -> Text {
 }
 
 // In a narrowed report, this comes just before the verdict.
-pub fn tally(listed: Tally) -> Text {
+pub fn tally(listed: Tally, unchosen_pages: Int) -> Text {
   claim ascii.is_plain_line(result.bytes)
 
-  "listed: pages={listed.pages} marks={listed.marks}\n"
+  counts = "listed: pages={listed.pages} marks={listed.marks}"
+  if unchosen_pages == 0 { return "{counts}\n" }
+  "{counts} (positions not checked on {pages_text(unchosen_pages)})\n"
 }
 
 // Only the report of a sound file ends with this line.
 pub fn verdict(page_count: Int) -> Text {
   claim ascii.is_plain_line(result.bytes)
 
-  noun = if page_count == 1 { "page" } else { "pages" }
-  "ok: {page_count} {noun}, and every backpointer matches\n"
+  "ok: {pages_text(page_count)}, and every backpointer matches\n"
 }
 
 // The message for standard error, which names the character as the table has to.
@@ -75,6 +76,10 @@ pub fn overwritten(start: Size) -> Text {
 // The warning for a text that has the letters of a ligature.
 pub const ligatures = "--find may miss matches that are set with a ligature."
   + ` In cmr10, ff, fi, fl, ffi and ffl are \x0b to \x0f`
+
+fn pages_text(count: Int) -> Text {
+  if count == 1 { "1 page" } else { "{count} pages" }
+}
 
 fn dpi_text(resolution: Resolution) -> Text {
   claim ascii.is_plain(result.bytes)

@@ -27,6 +27,7 @@ pub type Sieve {
   held_characters: Deque<HeldCharacter> = Deque(),  // those that may yet be part of a match
   is_past_pages: Bool = false,
   pub readonly listed: Tally = Tally {},
+  pub readonly chosen_pages: Size = 0,  // whether or not their lines were printed
 }
 
 data HeldPage { offset: Size, number: Int, page: Page }
@@ -43,6 +44,7 @@ pub fn Sieve.sift<E>(edit self, offset: Size, finding: Finding, print: fn(Size, 
     :preamble(_) | :trailer(_) => print(offset, finding)
     :font(_) => if @is_past_pages { print(offset, finding) }
     :page(number, page) => {
+      @chosen_pages += 1
       @held_page = HeldPage { offset, number, page }
       if edit @search is some(finder) {
         finder.begin_page()

@@ -44,7 +44,7 @@ pub fn read_preamble(file: [u8]) -> (Preamble, Size) fails Damage {
 
 // Passes each command and its offset to `visit`, in order, and stops before the first that breaks
 // the frame. Returns the number of pages.
-pub fn walk<E>(file: [u8], visit: fn(Size, Command) fails E) -> Int fails E | Damage {
+pub fn walk<E>(file: [u8], visit: fn(Size, Command) fails E) -> Size fails E | Damage {
   claim if succeeds { is_linked(file) }
 
   (preamble, body) = read_preamble(file)
@@ -97,7 +97,7 @@ fn is_allowed(command: Command, section: Section) -> Bool {
 type Frame {
   units: Units,
   section: Section = :between_pages,
-  page_count: Int = 0,
+  page_count: Size = 0,
   last_page: Int = no_page,
   postamble: Int = -1,
 }

@@ -50,9 +50,9 @@ listed() { timeout 60 "$PROGRAM" book.dvi "$@" | tail -n 2 | head -n 1; }
 } > out
 
 diff - out <<'END'
-listed: pages=0 marks=0
-listed: pages=500 marks=1000
-listed: pages=1 marks=3000
+listed: pages=0 marks=0 (positions not checked on 1000 pages)
+listed: pages=500 marks=1000 (positions not checked on 500 pages)
+listed: pages=1 marks=3000 (positions not checked on 999 pages)
 listed: pages=1000 marks=3000000
 listed: pages=0 marks=0
 END
