@@ -358,6 +358,23 @@ test "a control code keeps its escapes, though it's well formed" with scenarios 
   })
 }
 
+test "a line separator or a direction override keeps its escapes" with scenarios {
+  file = hello_with("61 e280a9 62", "e280a8 6f6b e280ae e281a6 e281a9")
+  special = `\xe2\x80\xa8ok\xe2\x80\xae\xe2\x81\xa6\xe2\x81\xa9`
+  with_files(file, hello_widths, () => {
+    expect run_command("in.dvi -w table")
+      == CommandResult { stdout: showing(hello_report.utf8_lossy(), `a\xe2\x80\xa9b`, special) }
+  })
+}
+
+test "the invisible characters beside those are shown as text" with scenarios {
+  with_files(hello_with("68656c6c6f", "e280a7 e280af e2808f e281aa 6f6b"), hello_widths, () => {
+    special = "\u{2027}\u{202f}\u{200f}\u{206a}ok"
+    expect run_command("in.dvi -w table")
+      == CommandResult { stdout: showing(hello_report.utf8_lossy(), "hello", special) }
+  })
+}
+
 test "a font's name keeps its escapes, in the report and in messages" with scenarios {
   name = `c\xc3\xa910`
   with_files(patched(patched(hello, 85, "cé10"), 233, "cé10"), "", () => {
