@@ -64,11 +64,21 @@ spec fn digit_value(digit: u8) -> Int {
 }
 
 // A terminal that reads UTF-8 finds no control code here. Those are the bytes below a space, DEL,
-// and 0xc2 followed by 0x80 to 0x9f. Nor can what's added after the text complete one.
+// and 0xc2 followed by 0x80 to 0x9f. Unicode ends a line only at some of those and at its two
+// separators, which aren't here either. Nor is a character that embeds, overrides or isolates a
+// direction. What's added after the text can't complete any of these.
 pub spec fn is_safe(text: [u8]) -> Bool {
   every at, byte in text {
-    byte >= ' ' and byte != 0x7f and (byte != 0xc2 or at + 1 < text.size and text[at + 1] > 0x9f)
+    byte >= ' '
+      and byte != 0x7f
+      and (byte != 0xc2 or at + 1 < text.size and text[at + 1] > 0x9f)
+      and (byte != 0xe2 or at + 2 < text.size and not rearranges(text[at + 1], text[at + 2]))
   }
+}
+
+// Whether these follow 0xe2 in U+2028 to U+202E, or in U+2066 to U+2069.
+spec fn rearranges(second: u8, third: u8) -> Bool {
+  second == 0x80 and 0xa8 <= third <= 0xae or second == 0x81 and 0xa6 <= third <= 0xa9
 }
 
 pub spec fn is_safe_line(text: [u8]) -> Bool {
