@@ -1,11 +1,7 @@
 # Notes
 
 ## Open questions about the spec
-- **Should invisible characters that aren't control codes be escaped too?** Showing all well-formed
-  UTF-8 would break rule 6, since U+0080 to U+009F are control codes that a terminal acts on, so
-  those 32 keep their escapes. I took "control codes" in Unicode's sense, and no wider. So direction
-  marks and overrides, such as U+202E, and the separators U+2028 and U+2029 are shown as text. They
-  can change how the quoted text looks, which is the last thing on its line.
+None.
 
 ## Rules that must always hold
 1. A file is never called sound unless each backpointer gives the byte where that page really
@@ -29,6 +25,8 @@
 11. No option that I give is dropped without my being told.
 12. I get the same warnings about zeros whatever my table lacks and whatever I choose, unless a
     position leaves the 32-bit range.
+13. No file can add a line to the report through a special or the comment, wherever Unicode splits
+    lines.
 
 ## Other rules
 - Besides a wrong pointer, these are damage: a command that's cut short, undefined or in the wrong
@@ -46,7 +44,8 @@
 - A code above 255 needs its own line in the table. DVItype would use the width of its lowest byte.
 - A table that gives one character twice is refused, even if the widths agree.
 - In a special and in the comment, each read alone, well-formed UTF-8 is shown as text, unless it's
-  a control code. Every other byte above 127 is escaped, as in `\xe9`.
+  a control code, U+2028 to U+202E or U+2066 to U+2069. Every other byte above 127 is escaped, as in
+  `\xe9`.
 - A font's name is printed in ASCII, with escapes such as `\x1b`. In it a space is `\x20` and `#` is
   `\x23`, and an empty name is `""`.
 - A number in `--pages`, `--counts` or `--region` may have leading zeros, but no `+` and no spaces.

@@ -85,6 +85,10 @@ Any other byte above 127 is escaped, as in `\xe9`. So are control codes, even U+
 which are well formed: U+009B is `\xc2\x9b`. The other escapes are `\t`, `\n`, `\r`, `\\`, `\'` and
 `\"`. A font's name is always in ASCII, so "cé10" is `c\xc3\xa910`.
 
+U+2028 to U+202E and U+2066 to U+2069 are escaped too, as in `\xe2\x80\xa8`, since they can split a
+line or make it read backwards. Other invisible characters, such as U+200B to U+200F, are shown as
+text, since Persian and Hebrew titles need some of them.
+
 ## Narrowing the report
 Four options narrow the report, alone or together. A page has to pass both of the first two. A mark
 on such a page, which is a character, a rule or a special, has to pass both of the others.
@@ -186,8 +190,9 @@ bytes: [linking](src/linking.stet), [opcodes](src/opcodes.stet),
   nothing else is, whatever the table and the choice of pages. If the check stops at damage, it has
   found each stretch whose 64th command is before that byte, and none whose 64th is after it.
 - **The terminal.** No line of the report has a control code (U+0000 to U+001F, or U+007F to U+009F)
-  before its newline. Apart from specials and the comment, the report is printable ASCII, and so is
-  each description of damage. Direction marks and invisible characters aren't escaped.
+  before its newline, nor any of U+2028 to U+202E and U+2066 to U+2069. So no special or comment can
+  add a line, wherever Unicode splits them. Apart from those two, the report is printable ASCII, and
+  so is each description of damage. Other invisible characters aren't escaped.
 - **Lost output.** If a write of the report fails, the exit code isn't 0 or 1.
 - **No crash.** No index or arithmetic in the program's own code can fail. This assumes that memory
   doesn't run out, and that a count of pages or marks fits in 64 bits.

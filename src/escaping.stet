@@ -3,14 +3,20 @@ import codec
 import ./ascii
 import ./spelling
 
-// Below this are ASCII and then U+0080 to U+009F, which are control codes that a terminal acts on.
-const first_shown = 0xa0
+// Whether a character is shown as it is, and not left for its bytes to be escaped as ASCII.
+table is_shown(code: Int) -> Bool {
+  0..=0x9f        => false  // ASCII, and then control codes that a terminal acts on
+  0x2028..=0x2029 => false  // the line and paragraph separators
+  0x202a..=0x202e => false  // embeddings and overrides of the text's direction
+  0x2066..=0x2069 => false  // isolates of its direction
+  else            => true
+}
 
 // Shows well-formed UTF-8 as the text that it spells, and escapes the bytes between as ASCII.
 pub fn as_text(bytes: [u8]) -> Text {
   claim result.bytes == spelling.spelled(bytes, 0)
   claim spelling.unescaped(result.bytes) == bytes by { spelling.reads_back(bytes, 0) }
-  claim spelling.is_safe(result.bytes) by { spelling.has_no_control_code(bytes, 0) }
+  claim spelling.is_safe(result.bytes) by { spelling.is_spelled_safely(bytes, 0) }
   claim if bytes.is_ascii() { ascii.is_plain(result.bytes) }
 
   if bytes.is_ascii() { return escape_run(bytes, 0, bytes.size) }
@@ -20,7 +26,7 @@ pub fn as_text(bytes: [u8]) -> Text {
     invariant 0 <= written <= at <= bytes.size and spelling.has_no_text(bytes, written, at)
     invariant text.bytes + spelling.spelled(bytes, written) == spelling.spelled(bytes, 0)
 
-    if bytes.decode_char(at) is some((character, size)) and Int(character) >= first_shown {
+    if bytes.decode_char(at) is some((character, size)) and is_shown(Int(character)) {
       if written < at { text.add(escape_run(bytes, written, at)) }
       prove spelling.spelled(bytes, at) == bytes[at..at + size] + spelling.spelled(bytes, at + size)
       spec before = text.bytes

@@ -8,7 +8,7 @@ test shown {
   "09 27 c3a9 1b 7f"  => `\t\'é\x1b\x7f`
   "65 cc81"           => "e\u{301}"  // This isn't normalized to é.
   "efbbbf efbfbd"     => "\u{feff}\u{fffd}"
-  "e280ae e280a8"     => "\u{202e}\u{2028}"
+  "e280ae e280a8"     => `\xe2\x80\xae\xe2\x80\xa8`
   "c29f c2a0"         => "\\xc2\\x9f\u{a0}"
   "c1bf e09fbf"       => `\xc1\xbf\xe0\x9f\xbf`
   "f08fbfbf"          => `\xf0\x8f\xbf\xbf`
@@ -17,10 +17,15 @@ test shown {
   "f09d9b e59bb3 80"  => `\xf0\x9d\x9b図\x80`
 }
 
-test "every character past the control codes is shown as itself" {
+test "every character past the control codes is shown as itself, but for eleven" {
+  escaped =
+    "\u{2028}\u{2029}\u{202a}\u{202b}\u{202c}\u{202d}\u{202e}\u{2066}\u{2067}\u{2068}\u{2069}"
   plane = each(0..=16)
   for code in max(plane << 16, 0xa0)..(plane + 1) << 16 {
-    if Char.of(u32(code)) is some(character) { expect as_text("{character}") == "{character}" }
+    if Char.of(u32(code)) is some(character) {
+      text = "{character}"
+      expect as_text(text) == if escaped.contains(text) { codec.escape_bytes(text) } else { text }
+    }
   }
 }
 
@@ -29,8 +34,10 @@ const edges: List<u8> =
   hex("0a 22 5c 78 7f 80 8f 90 9f a0 bf c1 c2 df e0 e1 ec ed ee ef f0 f1 f3 f4 f5")
 
 // The number of bytes to show as the first character, by that table, or 0 to escape the first byte.
+// The separators and overrides are left out of it.
 fn model_size(bytes: [u8]) -> Int {
   match bytes {
+    [0xe2, 0x80, 0xa8..=0xae, ..] | [0xe2, 0x81, 0xa6..=0xa9, ..] => 0
     [0xc2, 0xa0..=0xbf, ..] | [0xc3..=0xdf, 0x80..=0xbf, ..] => 2
     [0xe0, 0xa0..=0xbf, 0x80..=0xbf, ..] | [0xed, 0x80..=0x9f, 0x80..=0xbf, ..] => 3
     [0xe1..=0xec | 0xee | 0xef, 0x80..=0xbf, 0x80..=0xbf, ..] => 3

@@ -11,11 +11,14 @@ pub spec fn spelled(bytes: [u8], at: Int) -> [u8] {
   bytes[at..end] + spelled(bytes, end)
 }
 
-// A well-formed sequence of two or more bytes starts here, and it isn't a control code.
+// A well-formed sequence of two or more bytes starts here, and it's safe to show.
 spec fn begins_text(bytes: [u8], at: Int) -> Bool {
   require 0 <= at < bytes.size
 
-  bytes[at] > 127 and utf8_whole(bytes, at) and not (bytes[at] == 0xc2 and bytes[at + 1] <= 0x9f)
+  bytes[at] > 127
+    and utf8_whole(bytes, at)
+    and not (bytes[at] == 0xc2 and bytes[at + 1] <= 0x9f)
+    and not (bytes[at] == 0xe2 and rearranges(bytes[at + 1], bytes[at + 2]))
 }
 
 pub spec fn has_no_text(bytes: [u8], from: Int, to: Int) -> Bool {
@@ -85,7 +88,7 @@ pub spec fn is_safe_line(text: [u8]) -> Bool {
   text.last() == '\n' and is_safe(text[..text.size - 1])
 }
 
-pub proof fn has_no_control_code(bytes: [u8], at: Int) {
+pub proof fn is_spelled_safely(bytes: [u8], at: Int) {
   require 0 <= at <= bytes.size
   claim is_safe(spelled(bytes, at))
   decreases bytes.size - at
@@ -93,9 +96,9 @@ pub proof fn has_no_control_code(bytes: [u8], at: Int) {
   if at == bytes.size { return }
   if begins_text(bytes, at) {
     end = at + utf8_width(bytes[at])
-    has_no_control_code(bytes, end)
+    is_spelled_safely(bytes, end)
   } else {
-    has_no_control_code(bytes, at + 1)
+    is_spelled_safely(bytes, at + 1)
   }
 }
 
