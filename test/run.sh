@@ -56,5 +56,11 @@ expect_exit 2 to_full_disk "$examples/hello.dvi" -w /dev/null
 expect_text err 'no width for cmr10 72'
 expect_text err 'the disk is full'
 
+# A warning that can't be written changes neither the report nor the exit code.
+expect_exit 0 "$PROGRAM" "$examples/hello.dvi" -w "$examples/widths.txt" --find file
+expect_text err 'warning:'
+"$PROGRAM" "$examples/hello.dvi" -w "$examples/widths.txt" --find file > same 2> /dev/full
+diff out same
+
 expect_exit 0 "$PROGRAM" --help
 expect_text out usage
