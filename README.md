@@ -206,15 +206,17 @@ bytes: [linking](src/linking.stet), [opcodes](src/opcodes.stet),
   is reported, at the right byte. That covers the faults above, commands that are cut short or
   misplaced, the preamble, the postamble's totals and fonts, and the padding. It's also only tested
   that a run tells of the same damage whatever the table lacks and whatever is chosen.
-- **What goes in:** reading the options, including `--dpi`, reading the table, spelling a font's name
-  and looking up its widths.
+- **What goes in:** reading the options, including `--dpi`, refusing a repeated one, noticing a
+  ligature's letters, reading the table, spelling a font's name and looking up its widths.
 - **What comes out:** that each thing that's found gets printed, with the right numbers and words.
-  That covers which lines a narrowed report keeps, its `listed:` line, naming no width from beyond
-  the damage, the escapes in other messages, and the choice between exit codes 1 and 2.
+  That covers which lines a narrowed report keeps, its `listed:` line and the count of unchecked
+  pages there, the warnings, naming no width from beyond the damage, the escapes in other messages,
+  and the choice between exit codes 1 and 2.
 - That reading the options and the table, and narrowing and printing the report, always end.
 
 The tests compare generated pages, tables, texts and mixes of options with plain models, try each
 opcode in each section, change each byte of the example in every way, list and search a book of
-three million characters, list a special of 60 MB, and name a million missing widths. Their files
-were all assembled by hand or by the tests, and none was written by TeX. So a misreading of the
-format that the code, the claims and the tests all share would go unnoticed.
+three million characters, list a special of 60 MB, name a million missing widths, and warn of
+100,000 stretches of zeros. Their files were all assembled by hand or by the tests, and none was
+written by TeX. So a misreading of the format that the code, the claims and the tests all share
+would go unnoticed.

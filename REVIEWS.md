@@ -1,5 +1,7 @@
 # Reviews
 
+The owner has since decided the five numbered gaps below. README.md says what the program does now.
+
 ## 2027-01-06, at b6e0aee: no bug found
 
 ### What I tried
