@@ -1,4 +1,4 @@
-import ./sample_files { hex }
+import ./testing/sample_files { hex }
 
 // Expects that the bytes are exactly this command, and that any less of them is refused.
 fn expect_command(digits: Str, expected: Command) {

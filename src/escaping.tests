@@ -1,4 +1,4 @@
-import ./sample_files { hex }
+import ./testing/sample_files { hex }
 
 fn shown(digits: Str) -> Text { as_text(hex(digits)) }
 

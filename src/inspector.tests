@@ -1,4 +1,5 @@
-import ./sample_files { dvi, font, hex, patched }
+import ./testing/example { hello, hello_widths }
+import ./testing/sample_files { dvi, font, hex, patched }
 
 // Font 0 is cmr10 at 10 points, and font 1 at 20. With both, the first page's body is at byte 102.
 fn with_fonts(pages: [Str], max_depth: Int = 1) -> List<u8> {
@@ -141,9 +142,6 @@ test "the stack may be as deep as a postamble can declare, and no deeper" {
   expect_damage(with_fonts(["8d" + deepest]), 102 + 65_535, :stack_too_deep)
   expect_damage(with_fonts(["ab 41 8d" + deepest]), 104 + 65_535, :stack_too_deep)
 }
-
-const hello: [u8] = embed "../examples/hello.dvi"
-const hello_widths: [u8] = embed "../examples/widths.txt"
 
 test "with any one byte changed, a file is listed or refused at a place inside it" {
   set_time_limit(120s)

@@ -1,12 +1,11 @@
 // These tests run the real main on a simulated machine.
 import random
 import server/scenarios { CommandResult, run_command, start_command }
-import ./narrowing_model { Wishes }
-import ./sample_files { dvi, font, hex, number, patched }
-
-const hello: [u8] = embed "../examples/hello.dvi"
-const hello_widths: [u8] = embed "../examples/widths.txt"
-const hello_report: [u8] = embed "../examples/hello.out"
+import ./testing/example { hello, hello_in_utf8, hello_report, hello_widths, hello_with }
+import ./testing/example { hello_with_zeros, lines_at, narrowed, report_before, showing }
+import ./testing/stderr { lacking, ligature_warning, no_width, zeros_warning }
+import ./testing/narrowing_model { Wishes }
+import ./testing/sample_files { dvi, font, hex, number, patched }
 
 // Runs a test's commands on a machine that has these two files.
 fn with_files(file: [u8], table: [u8], scene: fn()) {
@@ -15,13 +14,6 @@ fn with_files(file: [u8], table: [u8], scene: fn()) {
     scenarios.write_file("table", table)
     scene()
   })
-}
-
-// Returns the example's report up to the line for this offset.
-fn report_before(offset: Int) -> Text {
-  whole = hello_report.utf8_lossy()
-  (before, _) = whole.cut_text("\n{offset}: ")
-  "{before}\n"
 }
 
 test "the example is listed in full" with scenarios {
@@ -54,27 +46,6 @@ test "a damaged file is listed as far as the damage" with scenarios {
       stderr: "dvi-inspect: in.dvi: damaged at byte {offset}: {problem}\n",
     }
   })
-}
-
-fn no_width(font_name: Str, code: Int, offset: Int) -> Text {
-  "dvi-inspect: table: no width for {font_name} {code}, which is set at byte {offset}\n"
-}
-
-// Returns the lines that name these of the example's codes, each with the byte where it's first
-// set.
-fn lacking(codes: [Int]) -> Text {
-  first_set = Map.of_pairs([
-    (72, 91),
-    (101, 92),
-    (108, 93),
-    (111, 95),
-    (119, 101),
-    (114, 106),
-    (100, 108),
-    (50, 186),
-  ])
-
-  codes.map(code => no_width("cmr10", code, first_set[code])).join("")
 }
 
 test "each missing width is named, and not guessed" with scenarios {
@@ -303,20 +274,6 @@ test "the file's own text can't reach the terminal unescaped" with scenarios {
   })
 }
 
-// Returns the example with another comment and special, of the same sizes.
-fn hello_with(comment: Str, special: Str) -> List<u8> {
-  patched(patched(hello, 15, hex(comment)), 167, hex(special))
-}
-
-// Returns lines of the example's report, with another comment and special between the quotes.
-fn showing(lines: Str, comment: Str, special: Str) -> Text {
-  lines.replace("hello", comment).replace("color push Red", special)
-}
-
-fn hello_in_utf8() -> List<u8> {
-  hello_with("636166c3a9", "4d61c39f 20 e59bb3 20 f09d9bbc 21")
-}
-
 test "UTF-8 of two, three and four bytes is shown as text, in any listing" with scenarios {
   (size, options, exit_code, lines) = each<(Int, Str, u8, Text)>(
     (hello.size, "", 0, hello_report.utf8_lossy()),
@@ -472,23 +429,6 @@ test "a reader that goes away ends the tool with 141" with scenarios {
     process.close_output()
     expect process.wait_for_exit(1m) == 141
   })
-}
-
-// Returns the lines of the example's report that begin with these offsets.
-fn lines_at(offsets: [Int]) -> Text {
-  var found = ""
-  for line in hello_report.utf8_lossy().lines() {
-    if offsets.any(offset => line.starts_with("{offset}: ")) { found.add("{line}\n") }
-  }
-
-  found
-}
-
-// The result of a narrowed run on the example that lists these lines before the postamble.
-fn narrowed(offsets: [Int], pages: Int, marks: Int, unchecked: Str? = none) -> CommandResult {
-  note = if unchecked is some(count) { " (positions not checked on {count})" } else { "" }
-  ending = "listed: pages={pages} marks={marks}{note}\nok: 2 pages, and every backpointer matches\n"
-  CommandResult { stdout: lines_at(offsets) + lines_at([188, 217, 238]) + ending }
 }
 
 test "a chosen page needs only its own widths" with scenarios {
@@ -706,11 +646,6 @@ fn compare_with_model(
   })
 }
 
-const ligature_warning =
-  `dvi-inspect: warning: --find may miss matches that are set with a ligature.`
-    + ` In cmr10, ff, fi, fl, ffi and ffl are \x0b to \x0f`
-    + "\n"
-
 test "a text with plain ff, fi or fl gets one warning, and the same report" with scenarios {
   with_files(hello, hello_widths, () => {
     for text in ["file", "office fly", `\x0cfl`] {
@@ -801,17 +736,6 @@ test "the argument after --find is its text, and not a second option" with scena
     run = run_command("in.dvi -w table --find --find")
     expect run.exit_code == 1 and run.stdout == "" and run.stderr.contains("damaged at byte 0")
   })
-}
-
-fn zeros_warning(offset: Int) -> Text {
-  "dvi-inspect: in.dvi: warning: 64 or more commands in a row are zeros from byte {offset},"
-    + " so this page may have been overwritten\n"
-}
-
-// Returns the example with zeros before the end of page 2, and the trailer's pointer mended.
-fn hello_with_zeros(count: Int) -> List<u8> {
-  mended = patched(hello, 239, number(188 + count))
-  concat([mended[..187], List.filled(count, u8(0)), mended[187..]])
 }
 
 test "64 zeros in a row get one warning, on any page and with any table" with scenarios {

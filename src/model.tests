@@ -4,7 +4,7 @@ import ./inspector { IncompleteTable }
 import ./page_choice { PageChoice, PageRange }
 import ./pixels { Resolution }
 import ./report
-import ./sample_files { dvi, font, hex, number }
+import ./testing/sample_files { dvi, font, hex, number }
 import ./widths
 
 type Pick = Int where 0 <= it <= 2

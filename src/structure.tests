@@ -1,5 +1,5 @@
 import ./damage { Problem }
-import ./sample_files { dvi, hex, number, patched }
+import ./testing/sample_files { dvi, hex, number, patched }
 
 // The pages start at 15 and 62, the postamble at 108 and the trailer at 137. There are 147 bytes.
 fn two_pages() -> List<u8> { dvi([hex("41"), hex("")]) }
