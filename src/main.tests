@@ -4,6 +4,12 @@ import server/scenarios { CommandResult, run_command, start_command }
 import ./testing/example { hello, hello_in_utf8, hello_report, hello_widths, hello_with }
 import ./testing/example { hello_with_zeros, lines_at, narrowed, report_before, showing }
 import ./testing/stderr { lacking, ligature_warning, no_width, zeros_warning }
+import ./testing/crowded_files {
+  Marks, Small, Word, crowded_file, draw_mark, draw_small, draw_word,
+}
+import ./testing/faulty_files { Fault, SoundCommand, faulty_file }
+import ./testing/small_tables { Bit, Known, full_table, table_of }
+import ./testing/zeroed_files { Piece, Pieces, file_with_zeros }
 import ./testing/narrowing_model { Wishes }
 import ./testing/sample_files { dvi, font, hex, number, patched }
 
@@ -135,106 +141,10 @@ test "a missing width doesn't hide a stray pop, an undefined font or a low depth
   })
 }
 
-// Which codes of the fonts f and g a table has.
-type Known = [[Bool; 2]; 2]
-
-fn table_of(known: Known) -> Text {
-  var table = ""
-  for index, name in ["f", "g"] {
-    for code, is_known in known[index] {
-      if is_known { table.add("{name} {code} 0.5\n") }
-    }
-  }
-
-  table
-}
-
-type Bit = Int where 0 <= it <= 1
-type Step = set(Bit) | put(Bit) | select_font(Bit) | move | rule | special | push | pop | new_page
-
-// Each kind of damage that can follow a character, apart from a position that's out of range.
-table Fault     | words: Str {
-  stray_pop     | "has no push"
-  open_push     | "not popped"
-  no_font       | "before the page has selected a font"
-  unknown_font  | "before it's defined"
-  changed_font  | "differs from the earlier one"
-  sizeless_font | "size and design size"
-  unlisted_font | "doesn't define font"
-  low_depth     | "stack depth"
-  bad_opcode    | "isn't a DVI version 2 command"
-  misplaced     | "isn't allowed inside a page"
-  wrong_pointer | "backpointer"
-  wrong_version | "the version is"
-  wrong_units   | "differ from the preamble's"
-  wrong_count   | "page count"
-  cut_short     | "before this command is complete"
-  unfinished    | "ends without a trailer"
-  bad_padding   | "bytes of 223"
-}
-
-// Returns a file that's sound but for one fault, which comes after the steps.
-fn faulty_file(steps: [Step], fault: Fault) -> List<u8> {
-  var pages = List<List<u8>>(), body = hex("ab"), depth = 0
-  for step in steps {
-    match step {
-      :set(code) => body.push(u8(code))
-      :put(code) => body.extend([133, u8(code)])
-      :select_font(index) => body.push(u8(171 + index))
-      :move => body.extend(hex("94 05 a2 07 93 a1"))
-      :rule => body.extend(hex("84 00000003 00000004"))
-      :special => body.extend(hex("ef 01 41"))
-      :push => {
-        body.push(141)
-        depth += 1
-      }
-      :pop => if depth > 0 {
-        body.push(142)
-        depth -= 1
-      }
-      :new_page => {
-        pages.push(body + hex("8e".repeat(depth)))
-        body = hex("ab")
-        depth = 0
-      }
-    }
-  }
-
-  pages.push(
-    body + hex("8e".repeat(depth)) + match fault {
-      :stray_pop => hex("8e")
-      :open_push => hex("8d")
-      :unknown_font => hex("ad")
-      :changed_font => font(0, "f", 99)
-      :sizeless_font => font(2, "h", 0)
-      :unlisted_font => font(2, "h", 99)
-      :bad_opcode => hex("fa")
-      :misplaced => hex("f9 00000000 02")
-      else => hex("8d 8e")
-    }
-  )
-
-  if fault == :no_font { pages.push(hex("00")) }
-  fonts = font(0, "f", 64) + font(1, "g", 200)
-  file = dvi(pages, fonts, max_depth: if fault == :low_depth { 0 } else { 65_535 })
-  trailer = file.size - 10
-  postamble = trailer - fonts.size - 29
-  match fault {
-    :wrong_pointer => patched(file, postamble + 1, number(7))
-    :wrong_version => patched(file, trailer + 5, [3])
-    :wrong_units => patched(file, postamble + 5, number(7))
-    :wrong_count => patched(file, postamble + 27, number(0, 2))
-    :cut_short => file[..trailer + 1]
-    :unfinished => file[..trailer]
-    :bad_padding => file[..file.size - 1]
-    else => file
-  }
-}
-
-test "whatever the table lacks, the same damage is told" (steps: List<Step>, known: Known)
+test "whatever the table lacks, the same damage is told" (lead_up: List<SoundCommand>, known: Known)
     with scenarios {
   fault = each(Fault.all)
-  with_files(faulty_file(steps, fault), table_of([[true; 2]; 2]), () => {
+  with_files(faulty_file(lead_up, fault), full_table(), () => {
     full = run_command("in.dvi -w table")
     expect full.exit_code == 1 and full.stderr.contains(fault.words)
 
@@ -245,10 +155,10 @@ test "whatever the table lacks, the same damage is told" (steps: List<Step>, kno
   })
 }
 
-test "whatever is chosen, the same damage is told" (steps: List<Step>, known: Known)
+test "whatever is chosen, the same damage is told" (lead_up: List<SoundCommand>, known: Known)
     with scenarios {
   set_time_limit(120s)
-  with_files(faulty_file(steps, each(Fault.all)), table_of([[true; 2]; 2]), () => {
+  with_files(faulty_file(lead_up, each(Fault.all)), full_table(), () => {
     full = run_command("in.dvi -w table")
     scenarios.write_file("table", table_of(known))
     for options in [
@@ -549,28 +459,7 @@ test "well-formed options get as far as reading the file" with scenarios {
   })
 }
 
-type Small = Int where -2 <= it <= 3
 type PagePlace = Int where 1 <= it <= 4
-type Word = List<Bit> where 1 <= it.size <= 4
-type Mark = word(Word) | put(Bit) | other_font | rule(Small, Small) | special | move(Small, Small)
-type Marks = List<Mark> where it.size <= 12
-
-// Each page stays within a few pixels of its origin, so that a small region cuts through its marks.
-fn crowded_file(pages: [Marks]) -> List<u8> {
-  pixel = 15_787
-  bodies = pages.map(
-    marks => hex("ab") + marks.flat_map(mark => match mark {
-      :word(codes) => hex("8d") + codes.map(code => u8(code)) + hex("8e")
-      :put(code) => hex("85") + number(code, 1)
-      :other_font => font(1, "g", 2 * pixel) + hex("ac")
-      :rule(height, width) => hex("89") + number(height * pixel) + number(width * pixel)
-      :special => hex("ef 01 41")
-      :move(right, down) => hex("92") + number(right * pixel) + hex("a0") + number(down * pixel)
-    })
-  )
-
-  dvi(bodies, font(0, "f", 2 * pixel) + font(1, "g", 2 * pixel), max_depth: 1)
-}
 
 test "any mix of options keeps the lines that a plain model picks from the full report" (
   pages: [Marks; 3],
@@ -582,7 +471,7 @@ test "any mix of options keeps the lines that a plain model picks from the full 
 ) with scenarios {
   set_time_limit(120s)
   file = crowded_file(pages)
-  compare_with_model(
+  expect_narrowed_as_modeled(
     file[..max(file.size - each(0, Int(lost_bytes)), 0)],
     places,
     count,
@@ -599,33 +488,18 @@ test "any mix of options keeps the model's lines on full pages too" with scenari
   file = crowded_file(List.filled_by(3, _ => List.filled_by(12, _ => draw_mark(edit rng))))
   size = if seed % 3 == 0 { rng.below(file.size) } else { file.size }
   corner = [draw_small(edit rng), draw_small(edit rng)]
-  compare_with_model(file[..size], [3, 1], 1 + rng.below(3), corner, draw_word(edit rng))
+  expect_narrowed_as_modeled(file[..size], [3, 1], 1 + rng.below(3), corner, draw_word(edit rng))
 }
-
-fn draw_mark(edit rng: random.Rng) -> Mark {
-  match rng.below(10) {
-    0 => :put(rng.below(2))
-    1 => :other_font
-    2 => :special
-    3 => :move(draw_small(edit rng), draw_small(edit rng))
-    4 | 5 => :rule(draw_small(edit rng), draw_small(edit rng))
-    else => :word(draw_word(edit rng))
-  }
-}
-
-fn draw_small(edit rng: random.Rng) -> Small { rng.below(6) - 2 }
-
-fn draw_word(edit rng: random.Rng) -> Word { List.filled_by(1 + rng.below(4), _ => rng.below(2)) }
 
 // Tries each of the four options, alone and with the others.
-fn compare_with_model(
+fn expect_narrowed_as_modeled(
   file: [u8],
   places: [PagePlace],
   count: PagePlace,
   corner: [Small; 2],
   word: Word,
 ) {
-  with_files(file, table_of([[true; 2]; 2]), () => {
+  with_files(file, full_table(), () => {
     full = run_command("in.dvi -w table")
     for given in 1..16 {
       wishes = Wishes {
@@ -772,47 +646,11 @@ test "zeros are told of as far as the check goes, and before the damage" with sc
   )
 
   file = dvi([hex(page) + List.filled(300, u8(0))], font(0, "f", 2))
-  with_files(file[..size], table_of([[true; 2]; 2]), () => {
+  with_files(file[..size], full_table(), () => {
     run = run_command("in.dvi -w table")
     expect run.exit_code == 1 and run.stderr.count("\n") == warning.count("\n") + 1
     expect run.stderr.starts_with("{warning}dvi-inspect: in.dvi: damaged at byte {damaged_at}: ")
   })
-}
-
-type Stretch = Int where 62 <= it <= 65
-
-// Each of the last five has a zero that's not a command, or a command that's not a zero.
-type Piece = stretch(Stretch) | zero | new_page | nop | long_zero | move | rule | special
-type Pieces = List<Piece> where it.size <= 8
-
-// Returns a sound file with these pieces, and the offset of each command that's the byte 0.
-fn file_with_zeros(pieces: Pieces) -> (List<u8>, Set<Int>) {
-  fonts = font(0, "f", 64)
-  var pages = List<List<u8>>(), body = hex("ab"), start = 15 + fonts.size + 45, zeros = Set<Int>()
-  for piece in pieces {
-    if piece == :new_page {
-      start += body.size + 46
-      pages.push(replace(edit body, hex("ab")))
-    }
-
-    count = if piece is :stretch(size) { size } else if piece == :zero { 1 } else { 0 }
-    for _ in 0..count {
-      zeros.add(start + body.size)
-      body.push(0)
-    }
-
-    body.extend(match piece {
-      :nop => hex("8a")
-      :long_zero => hex("80 00")
-      :move => hex("92 00000000")
-      :rule => hex("89 00000000 00000000")
-      :special => hex("ef 46" + "00".repeat(70))
-      :stretch(_) | :zero | :new_page => []
-    })
-  }
-
-  pages.push(body)
-  (dvi(pages, fonts), zeros)
 }
 
 fn expect_warnings_on_zeros(pieces: Pieces) {
