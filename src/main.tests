@@ -3,7 +3,7 @@ import random
 import server/scenarios { CommandResult, run_command, start_command }
 import ./testing/example { hello, hello_in_utf8, hello_report, hello_widths, hello_with }
 import ./testing/example { hello_with_zeros, lines_at, narrowed, report_before, showing }
-import ./testing/stderr { lacking, ligature_warning, no_width, zeros_warning }
+import ./testing/stderr { damaged, lacking, ligature_warning, no_width, zeros_warning }
 import ./testing/crowded_files {
   Marks, Small, Word, crowded_file, draw_mark, draw_small, draw_word,
 }
@@ -13,13 +13,26 @@ import ./testing/zeroed_files { Piece, Pieces, file_with_zeros }
 import ./testing/narrowing_model { Wishes }
 import ./testing/sample_files { dvi, font, hex, number, patched }
 
-// Runs a test's commands on a machine that has these two files.
-fn with_files(file: [u8], table: [u8], scene: fn()) {
+// Runs a test's commands on a machine that has these two files, as in.dvi and table.
+pub fn with_files(file: [u8], table: [u8], scene: fn()) {
   scenarios.run(main, autostart: false, () => {
     scenarios.write_file("in.dvi", file)
     scenarios.write_file("table", table)
     scene()
   })
+}
+
+// Runs one command where in.dvi is a line of text, and the table is empty.
+pub fn run_on_text(arguments: Str, text: Str = "Hello world\n") -> CommandResult {
+  var result = CommandResult {}
+  with_files(text, "", () => { result = run_command(arguments) })
+  result
+}
+
+// What `run_on_text` gives if the command line is accepted, and so the file is read.
+pub fn not_dvi() -> CommandResult {
+  problem = "this isn't a DVI file, since it doesn't begin with a preamble"
+  CommandResult { exit_code: 1, stderr: damaged(0, problem) }
 }
 
 test "the example is listed in full" with scenarios {
@@ -49,7 +62,7 @@ test "a damaged file is listed as far as the damage" with scenarios {
     expect run_command("in.dvi -w table") == CommandResult {
       exit_code: 1,
       stdout: report_before(offset),
-      stderr: "dvi-inspect: in.dvi: damaged at byte {offset}: {problem}\n",
+      stderr: damaged(offset, problem),
     }
   })
 }
@@ -80,7 +93,7 @@ test "widths are named as far as the damage, and no further" with scenarios {
       exit_code: 1,
       stdout: report_before(92),
       stderr: lacking([101, 108, 111, 119, 114, 100])
-        + "dvi-inspect: in.dvi: damaged at byte 109: this pop has no push to match it\n",
+        + damaged(109, "this pop has no push to match it"),
     }
   })
 }
@@ -91,8 +104,7 @@ test "damage in the postamble is told after every missing width" with scenarios 
       exit_code: 1,
       stdout: report_before(91),
       stderr: lacking([72, 101, 108, 111, 119, 114, 100, 50])
-        + "dvi-inspect: in.dvi: damaged at byte 188: "
-        + "the postamble's stack depth is 0, but the pages need 1\n",
+        + damaged(188, "the postamble's stack depth is 0, but the pages need 1"),
     }
   })
 }
@@ -109,9 +121,7 @@ test "fonts of one name share a line, and neither a put nor a far move gets one"
     scenarios.write_file("table", "a 65 0.5\nb 65 0.5")
     filled = run_command("in.dvi -w table")
     expect filled.exit_code == 1
-    expect filled.stderr
-      == "dvi-inspect: in.dvi: damaged at byte 119: "
-        + "this moves to a position that doesn't fit in 32 bits\n"
+    expect filled.stderr == damaged(119, "this moves to a position that doesn't fit in 32 bits")
   })
 }
 
@@ -121,8 +131,7 @@ test "a missing width doesn't hide a wrong backpointer" with scenarios {
       exit_code: 1,
       stdout: report_before(92),
       stderr: lacking([101, 108, 111, 119, 114, 100])
-        + "dvi-inspect: in.dvi: damaged at byte 120: "
-        + "this page's backpointer is 21, but the previous page starts at byte 20\n",
+        + damaged(120, "this page's backpointer is 21, but the previous page starts at byte 20"),
     }
   })
 }
@@ -137,7 +146,7 @@ test "a missing width doesn't hide a stray pop, an undefined font or a low depth
   with_files(patched(hello, at, [u8(byte)]), "", () => {
     run = run_command("in.dvi -w table")
     expect run.exit_code == 1 and run.stdout == report_before(91)
-    expect run.stderr.lines().last() == "dvi-inspect: in.dvi: damaged at byte {offset}: {problem}"
+    expect run.stderr.ends_with("\n" + damaged(offset, problem))
   })
 }
 
@@ -246,7 +255,7 @@ test "a font's name keeps its escapes, in the report and in messages" with scena
   name = `c\xc3\xa910`
   with_files(patched(patched(hello, 85, "cé10"), 233, "cé10"), "", () => {
     expect run_command("in.dvi --pages none")
-      == CommandResult { stdout: narrowed([0], 0, 0, "2 pages").stdout.replace("cmr10", name) }
+      == CommandResult { stdout: narrowed([0], 0, 0, unchecked: 2).stdout.replace("cmr10", name) }
     run = run_command("in.dvi -w table --pages 2")
     expect run.exit_code == 2 and run.stderr == no_width(name, 50, 186)
 
@@ -257,17 +266,12 @@ test "a font's name keeps its escapes, in the report and in messages" with scena
 }
 
 test "UTF-8 changes no refusal" with scenarios {
-  (file, arguments, exit_code, words) = each<(Str, Str, u8, Str)>(
-    ("÷ Maß 図\n", "in.dvi", 1, "damaged at byte 0"),
-    ("Hello world\n", "in.dvi --find café", 2, "--find"),
-    ("Hello world\n", `in.dvi --find 'caf\xc3\xa9'`, 1, "damaged at byte 0"),
-    ("", "résumé.dvi", 2, "résumé.dvi"),
-  )
-
-  with_files(file, "", () => {
-    run = run_command("{arguments} -w table")
-    expect run.exit_code == exit_code and run.stdout == "" and run.stderr.contains(words)
-  })
+  expect run_on_text("in.dvi -w table", "÷ Maß 図\n") == not_dvi()
+  expect run_on_text(`in.dvi --find 'caf\xc3\xa9' -w table`) == not_dvi()
+  for (arguments, words) in [("in.dvi --find café", "--find"), ("résumé.dvi", "résumé.dvi")] {
+    run = run_on_text("{arguments} -w table")
+    expect run.exit_code == 2 and run.stdout == "" and run.stderr.contains(words)
+  }
 }
 
 // Every byte but 0, which leaves few enough for a comment or a name to hold.
@@ -290,8 +294,7 @@ test "a missing width is named as the table has to give it, however odd the name
   definition = concat([font(0, "", 1)[..14], hex("ffff"), hex("1b2023".repeat(170))])
   name = `\x1b\x20\x23`.repeat(170)
   with_files(dvi([hex("ab 41")], definition), "", () => {
-    expect run_command("in.dvi -w table").stderr
-      == "dvi-inspect: table: no width for {name} 65, which is set at byte 587\n"
+    expect run_command("in.dvi -w table").stderr == no_width(name, 65, 587)
     scenarios.write_file("table", "{name} 65 0.5")
     expect run_command("in.dvi -w table").exit_code == 0
   })
@@ -344,7 +347,8 @@ test "a reader that goes away ends the tool with 141" with scenarios {
 test "a chosen page needs only its own widths" with scenarios {
   options = each("--pages 2", "--pages 9,2-,2", "--counts 2.*.0", "--pages 1-2 --counts 2")
   with_files(hello, "cmr10 50 0.500002", () => {
-    expect run_command("in.dvi -w table {options}") == narrowed([0, 120, 165, 186], 1, 2, "1 page")
+    expect run_command("in.dvi -w table {options}")
+      == narrowed([0, 120, 165, 186], 1, 2, unchecked: 1)
   })
 }
 
@@ -356,7 +360,7 @@ test "choosing no page isn't an error" with scenarios {
     "-w table --counts -1",
   )
   with_files(hello, "", () => {
-    expect run_command("in.dvi {options}") == narrowed([0], 0, 0, "2 pages")
+    expect run_command("in.dvi {options}") == narrowed([0], 0, 0, unchecked: 2)
   })
 }
 
@@ -380,7 +384,7 @@ test "damage is found on a page that isn't chosen" with scenarios {
     expect run_command("in.dvi -w table --pages 2") == CommandResult {
       exit_code: 1,
       stdout: lines_at([0]),
-      stderr: "dvi-inspect: in.dvi: damaged at byte 109: this pop has no push to match it\n",
+      stderr: damaged(109, "this pop has no push to match it"),
     }
   })
 }
@@ -453,10 +457,7 @@ test "well-formed options get as far as reading the file" with scenarios {
     "--pages none",
   )
 
-  with_files("Hello world\n", "", () => {
-    run = run_command("in.dvi {options}")
-    expect run.exit_code == 1 and run.stdout == "" and run.stderr.contains("damaged at byte 0")
-  })
+  expect run_on_text("in.dvi {options}") == not_dvi()
 }
 
 type PagePlace = Int where 1 <= it <= 4
@@ -534,18 +535,16 @@ test "a text with plain ff, fi or fl gets one warning, and the same report" with
 }
 
 test "the warning on ligatures comes once the options are accepted, and first" with scenarios {
-  with_files("Hello world\n", "", () => {
-    for (file, exit_code, words) in [("in.dvi", 1, "damaged at byte 0"), ("x", 2, "no such file")] {
-      run = run_command("{file} -w table --find file")
-      expect run.exit_code == exit_code and run.stdout == ""
-      expect run.stderr.strip_prefix(ligature_warning) is some(rest) and rest.contains(words)
-    }
+  for (file, exit_code, words) in [("in.dvi", 1, "damaged at byte 0"), ("x", 2, "no such file")] {
+    run = run_on_text("{file} -w table --find file")
+    expect run.exit_code == exit_code and run.stdout == ""
+    expect run.stderr.strip_prefix(ligature_warning) is some(rest) and rest.contains(words)
+  }
 
-    for options in ["--find file", "-w table --find file --pages 0", `-w table --find 'file\'`] {
-      run = run_command("in.dvi {options}")
-      expect run.exit_code == 2 and not run.stderr.contains("warning:")
-    }
-  })
+  for options in ["--find file", "-w table --find file --pages 0", `-w table --find 'file\'`] {
+    run = run_on_text("in.dvi {options}")
+    expect run.exit_code == 2 and not run.stderr.contains("warning:")
+  }
 }
 
 // Returns the codes that TeX sets for a word in cmr10.
@@ -606,10 +605,8 @@ test "the argument after --find is its text, and not a second option" with scena
       == narrowed([0], 0, 0).stdout
   })
 
-  with_files("Hello world\n", "", () => {
-    run = run_command("in.dvi -w table --find --find")
-    expect run.exit_code == 1 and run.stdout == "" and run.stderr.contains("damaged at byte 0")
-  })
+  expect run_on_text("in.dvi -w table --find --find")
+    == CommandResult { ..not_dvi(), stderr: ligature_warning + not_dvi().stderr }
 }
 
 test "64 zeros in a row get one warning, on any page and with any table" with scenarios {
@@ -649,7 +646,7 @@ test "zeros are told of as far as the check goes, and before the damage" with sc
   with_files(file[..size], full_table(), () => {
     run = run_command("in.dvi -w table")
     expect run.exit_code == 1 and run.stderr.count("\n") == warning.count("\n") + 1
-    expect run.stderr.starts_with("{warning}dvi-inspect: in.dvi: damaged at byte {damaged_at}: ")
+    expect run.stderr.starts_with(warning + damaged(damaged_at, "").trim_suffix("\n"))
   })
 }
 

@@ -43,9 +43,15 @@ pub fn showing(lines: Str, comment: Str, special: Str) -> Text {
   lines.replace("hello", comment).replace("color push Red", special)
 }
 
-// The result of a narrowed run on the example that lists these lines before the postamble.
-pub fn narrowed(offsets: [Int], pages: Int, marks: Int, unchecked: Str? = none) -> CommandResult {
-  note = if unchecked is some(count) { " (positions not checked on {count})" } else { "" }
+// The result of a narrowed run on the example that lists these lines before the postamble. The
+// counts are those of the `listed:` line.
+pub fn narrowed(offsets: [Int], pages: Int, marks: Int, unchecked: Int = 0) -> CommandResult {
+  note = match unchecked {
+    0 => ""
+    1 => " (positions not checked on 1 page)"
+    else => " (positions not checked on {unchecked} pages)"
+  }
+
   ending = "listed: pages={pages} marks={marks}{note}\nok: 2 pages, and every backpointer matches\n"
   CommandResult { stdout: lines_at(offsets) + lines_at([188, 217, 238]) + ending }
 }

@@ -1,6 +1,10 @@
 // The lines that the tests expect on standard error. They're spelled out here, and not taken from
 // the program's code.
 
+pub fn damaged(offset: Int, problem: Str) -> Text {
+  "dvi-inspect: in.dvi: damaged at byte {offset}: {problem}\n"
+}
+
 pub fn no_width(font_name: Str, code: Int, offset: Int) -> Text {
   "dvi-inspect: table: no width for {font_name} {code}, which is set at byte {offset}\n"
 }
