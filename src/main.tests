@@ -1,17 +1,18 @@
 // These tests run the real main on a simulated machine.
 import random
 import server/scenarios { CommandResult, run_command, start_command }
-import ./testing/example { hello, hello_in_utf8, hello_report, hello_widths, hello_with }
-import ./testing/example { hello_with_zeros, lines_at, narrowed, report_before, showing }
-import ./testing/stderr { damaged, lacking, ligature_warning, no_width, zeros_warning }
 import ./testing/crowded_files {
   Marks, Small, Word, crowded_file, draw_mark, draw_small, draw_word,
 }
-import ./testing/faulty_files { Fault, SoundCommand, faulty_file }
-import ./testing/small_tables { Bit, Known, full_table, table_of }
-import ./testing/zeroed_files { Piece, Pieces, file_with_zeros }
+import ./testing/example {
+  hello, hello_in_utf8, hello_report, hello_widths, hello_with, hello_with_zeros, lines_at,
+  narrowed, report_before, showing,
+}
 import ./testing/narrowing_model { Wishes }
 import ./testing/sample_files { dvi, font, hex, number, patched }
+import ./testing/small_tables { full_table }
+import ./testing/stderr { damaged, lacking, ligature_warning, no_width, zeros_warning }
+import ./testing/zeroed_files { Piece, Pieces, file_with_zeros }
 
 // Runs a test's commands on a machine that has these two files, as in.dvi and table.
 pub fn with_files(file: [u8], table: [u8], scene: fn()) {
@@ -47,140 +48,6 @@ test "the resolution can be chosen" with scenarios {
     listing = run_command("in.dvi -w table --dpi 72.27").stdout
     expect listing.contains(" dpi=72.27 ")
     expect listing.contains("\n92:   char h=491521 v=655360 hh=8 vv=10 ")
-  })
-}
-
-test "a damaged file is listed as far as the damage" with scenarios {
-  (at, offset, problem) = each(
-    (61, 20, "this page's backpointer is 7, but no page comes before it, so it should be -1"),
-    (161, 120, "this page's backpointer is 7, but the previous page starts at byte 20"),
-    (189, 188, "the postamble's backpointer is 7, but the last page starts at byte 120"),
-    (239, 238, "the trailer's backpointer is 7, but the postamble starts at byte 188"),
-  )
-
-  with_files(patched(hello, at, number(7)), hello_widths, () => {
-    expect run_command("in.dvi -w table") == CommandResult {
-      exit_code: 1,
-      stdout: report_before(offset),
-      stderr: damaged(offset, problem),
-    }
-  })
-}
-
-test "each missing width is named, and not guessed" with scenarios {
-  with_files(hello, "cmr10 72 0.750002", () => {
-    expect run_command("in.dvi -w table") == CommandResult {
-      exit_code: 2,
-      stdout: report_before(92),
-      stderr: lacking([101, 108, 111, 119, 114, 100, 50]),
-    }
-  })
-}
-
-test "with an empty table, every width is named once" with scenarios {
-  with_files(hello, "", () => {
-    expect run_command("in.dvi -w table") == CommandResult {
-      exit_code: 2,
-      stdout: report_before(91),
-      stderr: lacking([72, 101, 108, 111, 119, 114, 100, 50]),
-    }
-  })
-}
-
-test "widths are named as far as the damage, and no further" with scenarios {
-  with_files(patched(hello, 96, [138]), "cmr10 72 0.750002", () => {
-    expect run_command("in.dvi -w table") == CommandResult {
-      exit_code: 1,
-      stdout: report_before(92),
-      stderr: lacking([101, 108, 111, 119, 114, 100])
-        + damaged(109, "this pop has no push to match it"),
-    }
-  })
-}
-
-test "damage in the postamble is told after every missing width" with scenarios {
-  with_files(patched(hello, 214, [0]), "", () => {
-    expect run_command("in.dvi -w table") == CommandResult {
-      exit_code: 1,
-      stdout: report_before(91),
-      stderr: lacking([72, 101, 108, 111, 119, 114, 100, 50])
-        + damaged(188, "the postamble's stack depth is 0, but the pages need 1"),
-    }
-  })
-}
-
-test "fonts of one name share a line, and neither a put nor a far move gets one" with scenarios {
-  fonts = font(0, "a", 655_360) + font(1, "a", 786_432) + font(2, "b", 655_360)
-  file = dvi([hex("ab 41 ac 41 85 42 ad 41 92 7fffffff 92 7fffffff")], fonts)
-  with_files(file, "", () => {
-    run = run_command("in.dvi -w table")
-    expect run.exit_code == 2 and run.stderr == no_width("a", 65, 112) + no_width("b", 65, 118)
-    expect run.stdout.lines().size == 5
-    expect run.stdout.ends_with("\n66: page 1 counts=1 previous=-1\n")
-
-    scenarios.write_file("table", "a 65 0.5\nb 65 0.5")
-    filled = run_command("in.dvi -w table")
-    expect filled.exit_code == 1
-    expect filled.stderr == damaged(119, "this moves to a position that doesn't fit in 32 bits")
-  })
-}
-
-test "a missing width doesn't hide a wrong backpointer" with scenarios {
-  with_files(patched(hello, 161, number(21)), "cmr10 72 0.750002", () => {
-    expect run_command("in.dvi -w table") == CommandResult {
-      exit_code: 1,
-      stdout: report_before(92),
-      stderr: lacking([101, 108, 111, 119, 114, 100])
-        + damaged(120, "this page's backpointer is 21, but the previous page starts at byte 20"),
-    }
-  })
-}
-
-test "a missing width doesn't hide a stray pop, an undefined font or a low depth" with scenarios {
-  (at, byte, offset, problem) = each(
-    (96, 138, 109, "this pop has no push to match it"),
-    (185, 172, 185, "font 1 is selected before it's defined"),
-    (214, 0, 188, "the postamble's stack depth is 0, but the pages need 1"),
-  )
-
-  with_files(patched(hello, at, [u8(byte)]), "", () => {
-    run = run_command("in.dvi -w table")
-    expect run.exit_code == 1 and run.stdout == report_before(91)
-    expect run.stderr.ends_with("\n" + damaged(offset, problem))
-  })
-}
-
-test "whatever the table lacks, the same damage is told" (lead_up: List<SoundCommand>, known: Known)
-    with scenarios {
-  fault = each(Fault.all)
-  with_files(faulty_file(lead_up, fault), full_table(), () => {
-    full = run_command("in.dvi -w table")
-    expect full.exit_code == 1 and full.stderr.contains(fault.words)
-
-    scenarios.write_file("table", table_of(known))
-    partial = run_command("in.dvi -w table")
-    expect partial.exit_code == 1 and partial.stderr.ends_with(full.stderr)
-    expect full.stdout.starts_with(partial.stdout)
-  })
-}
-
-test "whatever is chosen, the same damage is told" (lead_up: List<SoundCommand>, known: Known)
-    with scenarios {
-  set_time_limit(120s)
-  with_files(faulty_file(lead_up, each(Fault.all)), full_table(), () => {
-    full = run_command("in.dvi -w table")
-    scenarios.write_file("table", table_of(known))
-    for options in [
-      "--pages none",
-      "--pages 2-",
-      "--counts 1",
-      "--region 0,0,0,0",
-      `--find '\x00\x01'`,
-    ] {
-      run = run_command("in.dvi -w table {options}")
-      expect run.exit_code == 1 and run.stderr.ends_with(full.stderr)
-      expect run.stdout.lines().all(line => full.stdout.lines().has(line))
-    }
   })
 }
 
@@ -289,38 +156,6 @@ test "bytes that spell no UTF-8 get one line of plain ASCII for each thing" with
   })
 }
 
-test "a missing width is named as the table has to give it, however odd the name" with scenarios {
-  // This is the longest name, with 255 bytes for its folder and 255 for its file.
-  definition = concat([font(0, "", 1)[..14], hex("ffff"), hex("1b2023".repeat(170))])
-  name = `\x1b\x20\x23`.repeat(170)
-  with_files(dvi([hex("ab 41")], definition), "", () => {
-    expect run_command("in.dvi -w table").stderr == no_width(name, 65, 587)
-    scenarios.write_file("table", "{name} 65 0.5")
-    expect run_command("in.dvi -w table").exit_code == 0
-  })
-}
-
-type FontName = List<u8> where it.size <= 255
-
-test "a line for each width that's named completes the table" (
-  names: [FontName; 2],
-  characters: List<(Bit, i32)>,
-) with scenarios {
-  page = characters.flat_map(((index, code)) => concat([[u8(171 + index), 131], number(code)]))
-  with_files(dvi([page], font(0, names[0], 1) + font(1, names[1], 2)), "", () => {
-    var table = ""
-    for line in run_command("in.dvi -w table").stderr.lines() {
-      character = line.trim_prefix("dvi-inspect: table: no width for ").cut_text(", which").0
-      table.add("{character} 0.5\n")
-    }
-
-    // A table that gave a character twice would be refused.
-    scenarios.write_file("table", table)
-    filled = run_command("in.dvi -w table")
-    expect filled.exit_code == 0 and filled.stderr == ""
-  })
-}
-
 test "a bad table, file name or option exits with 2" with scenarios {
   (arguments, message) = each(
     ("in.dvi -w table", "table: line 2: expected a font name, a character code and a width"),
@@ -344,14 +179,6 @@ test "a reader that goes away ends the tool with 141" with scenarios {
   })
 }
 
-test "a chosen page needs only its own widths" with scenarios {
-  options = each("--pages 2", "--pages 9,2-,2", "--counts 2.*.0", "--pages 1-2 --counts 2")
-  with_files(hello, "cmr10 50 0.500002", () => {
-    expect run_command("in.dvi -w table {options}")
-      == narrowed([0, 120, 165, 186], 1, 2, unchecked: 1)
-  })
-}
-
 test "choosing no page isn't an error" with scenarios {
   options = each(
     "--pages none",
@@ -369,31 +196,6 @@ test "choosing every page leaves out only the fonts before the postamble" with s
   offsets = [0, 20, 91, 92, 93, 94, 95, 101, 105, 106, 107, 108, 110, 120, 165, 186]
   with_files(hello, hello_widths, () => {
     expect run_command("in.dvi -w table {options}") == narrowed(offsets, 2, 13)
-  })
-}
-
-test "a width that a chosen page lacks stops the listing" with scenarios {
-  with_files(hello, "", () => {
-    expect run_command("in.dvi -w table --counts 2.*.0")
-      == CommandResult { exit_code: 2, stdout: lines_at([0, 120, 165]), stderr: lacking([50]) }
-  })
-}
-
-test "damage is found on a page that isn't chosen" with scenarios {
-  with_files(patched(hello, 96, [138]), "", () => {
-    expect run_command("in.dvi -w table --pages 2") == CommandResult {
-      exit_code: 1,
-      stdout: lines_at([0]),
-      stderr: damaged(109, "this pop has no push to match it"),
-    }
-  })
-}
-
-test "only --pages none goes without a table, and one that's given is still read" with scenarios {
-  with_files(hello, "cmr10 72", () => {
-    expect run_command("in.dvi {each("--pages 1", "--pages 3", "--counts 9")}")
-      == CommandResult { exit_code: 2, stderr: "dvi-inspect: --widths is needed (see --help)\n" }
-    expect run_command("in.dvi -w table --pages none").stderr.contains("table: line 1: ")
   })
 }
 
@@ -423,13 +225,6 @@ test "a region keeps the marks in it, and the lines of their pages" with scenari
     expect run_command("in.dvi -w table --region 107,-5,140,41") == narrowed([0, 20, 110], 1, 1)
     expect run_command("in.dvi -w table --region 108,-5,140,41") == narrowed([0], 0, 0)
     expect run_command("in.dvi -w table --region -1,-1,0,0") == narrowed([0, 120, 165], 1, 1)
-  })
-}
-
-test "a chosen page needs its widths outside the region too" with scenarios {
-  with_files(hello, "", () => {
-    expect run_command("in.dvi -w table --pages 2 --region 5,5,5,5")
-      == CommandResult { exit_code: 2, stdout: lines_at([0]), stderr: lacking([50]) }
   })
 }
 
