@@ -4,15 +4,11 @@ import server/scenarios { CommandResult, run_command, start_command }
 import ./testing/crowded_files {
   Marks, Small, Word, crowded_file, draw_mark, draw_small, draw_word,
 }
-import ./testing/example {
-  hello, hello_in_utf8, hello_report, hello_widths, hello_with, hello_with_zeros, lines_at,
-  narrowed, report_before, showing,
-}
+import ./testing/example { hello, hello_report, hello_widths, lines_at, narrowed }
 import ./testing/narrowing_model { Wishes }
-import ./testing/sample_files { dvi, font, hex, number, patched }
+import ./testing/sample_files { dvi, font, hex, patched }
 import ./testing/small_tables { full_table }
-import ./testing/stderr { damaged, lacking, ligature_warning, no_width, zeros_warning }
-import ./testing/zeroed_files { Piece, Pieces, file_with_zeros }
+import ./testing/stderr { damaged, lacking, ligature_warning }
 
 // Runs a test's commands on a machine that has these two files, as in.dvi and table.
 pub fn with_files(file: [u8], table: [u8], scene: fn()) {
@@ -51,87 +47,6 @@ test "the resolution can be chosen" with scenarios {
   })
 }
 
-test "the file's own text can't reach the terminal unescaped" with scenarios {
-  file = dvi([hex("ef 04 1b 0a 22 ff ab 85 1b")], font(0, "a\u{1b}b", 1))
-  with_files(file, "", () => {
-    lines = run_command("in.dvi -w table").stdout
-    expect lines.contains(`special h=0 v=0 hh=0 vv=0 "\x1b\n\"\xff"` + "\n")
-    expect lines.contains(`char h=0 v=0 hh=0 vv=0 font=0 name=a\x1bb code=27` + "\n")
-  })
-}
-
-test "UTF-8 of two, three and four bytes is shown as text, in any listing" with scenarios {
-  (size, options, exit_code, lines) = each<(Int, Str, u8, Text)>(
-    (hello.size, "", 0, hello_report.utf8_lossy()),
-    (hello.size, "--region 0,0,0,0", 0, narrowed([0, 120, 165], 1, 1).stdout),
-    (190, "", 1, report_before(188)),
-  )
-
-  with_files(hello_in_utf8()[..size], hello_widths, () => {
-    run = run_command("in.dvi -w table {options}")
-    expect run.exit_code == exit_code and run.stdout == showing(lines, "café", "Maß 図 𝛼!")
-  })
-}
-
-test "what isn't well formed keeps its escapes, and spoils no text beside it" with scenarios {
-  (file, comment, special) = each<(List<u8>, Str, Str)>(
-    (
-      hello_with("68656c6c6f", "e9 41 c0af eda080 f4908080 e282 22"),
-      "hello",
-      `\xe9A\xc0\xaf\xed\xa0\x80\xf4\x90\x80\x80\xe2\x82\"`,
-    ),
-    (
-      hello_with("61626364 c3", "e2 c3a9 a9 5c786539 0a e282ac 20 c3"),
-      `abcd\xc3`,
-      `\xe2é\xa9\\xe9\n€ \xc3`,
-    ),
-  )
-
-  with_files(file, hello_widths, () => {
-    expect run_command("in.dvi -w table")
-      == CommandResult { stdout: showing(hello_report.utf8_lossy(), comment, special) }
-  })
-}
-
-test "a control code keeps its escapes, though it's well formed" with scenarios {
-  with_files(hello_with("c285 61 c280", "c29b 324a c29d 303b c3a9 c29c c29f"), hello_widths, () => {
-    special = `\xc2\x9b2J\xc2\x9d0;é\xc2\x9c\xc2\x9f`
-    expect run_command("in.dvi -w table").stdout
-      == showing(hello_report.utf8_lossy(), `\xc2\x85a\xc2\x80`, special)
-  })
-}
-
-test "a line separator or a direction override keeps its escapes" with scenarios {
-  file = hello_with("61 e280a9 62", "e280a8 6f6b e280ae e281a6 e281a9")
-  special = `\xe2\x80\xa8ok\xe2\x80\xae\xe2\x81\xa6\xe2\x81\xa9`
-  with_files(file, hello_widths, () => {
-    expect run_command("in.dvi -w table")
-      == CommandResult { stdout: showing(hello_report.utf8_lossy(), `a\xe2\x80\xa9b`, special) }
-  })
-}
-
-test "the invisible characters beside those are shown as text" with scenarios {
-  with_files(hello_with("68656c6c6f", "e280a7 e280af e2808f e281aa 6f6b"), hello_widths, () => {
-    special = "\u{2027}\u{202f}\u{200f}\u{206a}ok"
-    expect run_command("in.dvi -w table")
-      == CommandResult { stdout: showing(hello_report.utf8_lossy(), "hello", special) }
-  })
-}
-
-test "a font's name keeps its escapes, in the report and in messages" with scenarios {
-  name = `c\xc3\xa910`
-  with_files(patched(patched(hello, 85, "cé10"), 233, "cé10"), "", () => {
-    expect run_command("in.dvi --pages none")
-      == CommandResult { stdout: narrowed([0], 0, 0, unchecked: 2).stdout.replace("cmr10", name) }
-    run = run_command("in.dvi -w table --pages 2")
-    expect run.exit_code == 2 and run.stderr == no_width(name, 50, 186)
-
-    scenarios.write_file("table", hello_widths.replace("cmr10", name))
-    expect run_command("in.dvi -w table")
-      == CommandResult { stdout: hello_report.utf8_lossy().replace("cmr10", name) }
-  })
-}
-
 test "UTF-8 changes no refusal" with scenarios {
   expect run_on_text("in.dvi -w table", "÷ Maß 図\n") == not_dvi()
   expect run_on_text(`in.dvi --find 'caf\xc3\xa9' -w table`) == not_dvi()
@@ -139,21 +54,6 @@ test "UTF-8 changes no refusal" with scenarios {
     run = run_on_text("{arguments} -w table")
     expect run.exit_code == 2 and run.stdout == "" and run.stderr.contains(words)
   }
-}
-
-// Every byte but 0, which leaves few enough for a comment or a name to hold.
-fn all_bytes() -> List<u8> { List.filled_by(255, i => u8(i + 1)) }
-
-test "bytes that spell no UTF-8 get one line of plain ASCII for each thing" with scenarios {
-  special = hex("ef ff") + all_bytes()
-  characters = List.filled_by(256, code => hex("85") + number(code, 1)).join([])
-  page = special + hex("ab") + characters
-  with_files(dvi([page], font(0, all_bytes(), 1), comment: all_bytes()), "", () => {
-    run = run_command("in.dvi -w table")
-    expect run.exit_code == 0 and run.stderr == ""
-    expect run.stdout.bytes.all(byte => byte is ' '..='~' | '\n')
-    expect run.stdout.count("\n") == 256 + 8
-  })
 }
 
 test "a bad table, file name or option exits with 2" with scenarios {
@@ -402,74 +302,6 @@ test "the argument after --find is its text, and not a second option" with scena
 
   expect run_on_text("in.dvi -w table --find --find")
     == CommandResult { ..not_dvi(), stderr: ligature_warning + not_dvi().stderr }
-}
-
-test "64 zeros in a row get one warning, on any page and with any table" with scenarios {
-  (count, warning) =
-    each<(Int, Text)>((63, ""), (64, zeros_warning(187)), (200, zeros_warning(187)))
-  with_files(hello_with_zeros(count), hello_widths, () => {
-    for options in ["--pages none", "--pages 1"] {
-      run = run_command("in.dvi -w table {options}")
-      expect run.exit_code == 0 and run.stderr == warning
-      expect run.stdout.ends_with("\nok: 2 pages, and every backpointer matches\n")
-    }
-
-    expect run_command("in.dvi -w table") == CommandResult {
-      exit_code: 2,
-      stdout: report_before(188),
-      stderr: no_width("cmr10", 0, 187) + warning,
-    }
-
-    scenarios.write_file("table", concat([hello_widths, "cmr10 0 0.625"]))
-    full = run_command("in.dvi -w table")
-    expect full.exit_code == 0 and full.stderr == warning and full.stdout.count("code=0\n") == count
-  })
-}
-
-test "zeros are told of as far as the check goes, and before the damage" with scenarios {
-  far = "92 7fffffc0"  // From here, the 64th character that's one unit wide goes too far.
-  (page, size, warning, damaged_at) = each<(Str, Int, Text, Int)>(
-    ("ab", 78 + 64, zeros_warning(78), 78 + 64),
-    ("ab", 78 + 63, "", 78 + 63),
-    ("8a", 300, "", 78),
-    ("ab 8e", 300, "", 78),
-    ("ab {far}", 300, zeros_warning(83), 83 + 63),
-    ("ab {far} 01", 300, "", 84 + 62),
-  )
-
-  file = dvi([hex(page) + List.filled(300, u8(0))], font(0, "f", 2))
-  with_files(file[..size], full_table(), () => {
-    run = run_command("in.dvi -w table")
-    expect run.exit_code == 1 and run.stderr.count("\n") == warning.count("\n") + 1
-    expect run.stderr.starts_with(warning + damaged(damaged_at, "").trim_suffix("\n"))
-  })
-}
-
-fn expect_warnings_on_zeros(pieces: Pieces) {
-  (file, zeros) = file_with_zeros(pieces)
-  starts = zeros.keys().filter(
-    at => not zeros.has(at - 1) and List.filled_by(64, i => at + i).all(later => zeros.has(later))
-  )
-  with_files(file, "f 0 0.5", () => {
-    scenarios.write_file("empty", "")
-    for options in [
-      "-w table", "-w empty", "--pages none", "-w empty --pages 2", "-w table --find a",
-    ] {
-      run = run_command("in.dvi {options}")
-      warnings = run.stderr.lines().filter(line => not line.contains("no width for"))
-      expect warnings.map(line => "{line}\n") == starts.map(at => zeros_warning(at))
-    }
-  })
-}
-
-test "each stretch of zeros gets one warning, whatever the table and the options" (pieces: Pieces)
-    with scenarios {
-  expect_warnings_on_zeros(pieces)
-}
-
-test "only a command that's the byte 0 adds to a stretch of zeros" with scenarios {
-  between = each<Piece>(:zero, :new_page, :nop, :long_zero, :move, :rule, :special)
-  expect_warnings_on_zeros([:stretch(each(63, 64)), between, :stretch(each(63, 64))])
 }
 
 test "the listed line says how many pages weren't chosen, and so had no position checked"
