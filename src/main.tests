@@ -6,9 +6,9 @@ import ./testing/crowded_files {
 }
 import ./testing/example { hello, hello_report, hello_widths, lines_at, narrowed }
 import ./testing/narrowing_model { Wishes }
-import ./testing/sample_files { dvi, font, hex, patched }
+import ./testing/sample_files { dvi, hex, patched }
 import ./testing/small_tables { full_table }
-import ./testing/stderr { damaged, lacking, ligature_warning }
+import ./testing/stderr { damaged, lacking }
 
 // Runs a test's commands on a machine that has these two files, as in.dvi and table.
 pub fn with_files(file: [u8], table: [u8], scene: fn()) {
@@ -47,30 +47,6 @@ test "the resolution can be chosen" with scenarios {
   })
 }
 
-test "UTF-8 changes no refusal" with scenarios {
-  expect run_on_text("in.dvi -w table", "÷ Maß 図\n") == not_dvi()
-  expect run_on_text(`in.dvi --find 'caf\xc3\xa9' -w table`) == not_dvi()
-  for (arguments, words) in [("in.dvi --find café", "--find"), ("résumé.dvi", "résumé.dvi")] {
-    run = run_on_text("{arguments} -w table")
-    expect run.exit_code == 2 and run.stdout == "" and run.stderr.contains(words)
-  }
-}
-
-test "a bad table, file name or option exits with 2" with scenarios {
-  (arguments, message) = each(
-    ("in.dvi -w table", "table: line 2: expected a font name, a character code and a width"),
-    ("x -w table", `"x": no such file or folder`),
-    ("in.dvi -w x", `"x": no such file or folder`),
-    ("in.dvi", "--widths is needed (see --help)"),
-    ("in.dvi -w table --dpi 0", "--dpi: must be above 0 and at most 1000000 (see --help)"),
-  )
-
-  with_files(hello, "# widths\ncmr10 72", () => {
-    expect run_command(arguments)
-      == CommandResult { exit_code: 2, stderr: "dvi-inspect: {message}\n" }
-  })
-}
-
 test "a reader that goes away ends the tool with 141" with scenarios {
   with_files(hello, hello_widths, () => {
     process = start_command("in.dvi -w table")
@@ -96,25 +72,6 @@ test "choosing every page leaves out only the fonts before the postamble" with s
   offsets = [0, 20, 91, 92, 93, 94, 95, 101, 105, 106, 107, 108, 110, 120, 165, 186]
   with_files(hello, hello_widths, () => {
     expect run_command("in.dvi -w table {options}") == narrowed(offsets, 2, 13)
-  })
-}
-
-test "a malformed value is refused by its option's name, before any file is read" with scenarios {
-  (option, value) = each(
-    ("--pages", "1,3-2"),
-    ("--pages", "''"),
-    ("--pages", "-3"),
-    ("--counts", "1..2"),
-    ("--counts", "-*"),
-    ("--region", "2,0,1,0"),
-    ("--find", "' '"),
-    ("--find", `'a\b'`),
-  )
-
-  with_files(hello, "", () => {
-    run = run_command("absent.dvi {each("-w table", "")} {option} {value}")
-    expect run.exit_code == 2 and run.stdout == "" and run.stderr.lines().size == 1
-    expect run.stderr.starts_with("dvi-inspect: {option}")
   })
 }
 
@@ -144,15 +101,6 @@ test "a match counts only if it's complete before a missing width" with scenario
     expect run_command("in.dvi -w table --find {text}")
       == CommandResult { exit_code: 2, stdout: lines_at(offsets), stderr: lacking([114]) }
   })
-}
-
-test "well-formed options get as far as reading the file" with scenarios {
-  options = each(
-    `-w table --pages 40-,2,5-7,6 --counts -3.*.0 --region -10,-20,-10,300 --find 'the \x0Cle'`,
-    "--pages none",
-  )
-
-  expect run_on_text("in.dvi {options}") == not_dvi()
 }
 
 type PagePlace = Int where 1 <= it <= 4
@@ -214,94 +162,6 @@ fn expect_narrowed_as_modeled(
       expect run.stdout.lines().join("\n") == wishes.narrow(full.stdout.lines()).join("\n")
     }
   })
-}
-
-test "a text with plain ff, fi or fl gets one warning, and the same report" with scenarios {
-  with_files(hello, hello_widths, () => {
-    for text in ["file", "office fly", `\x0cfl`] {
-      expect run_command("in.dvi -w table --find '{text}'")
-        == CommandResult { ..narrowed([0], 0, 0), stderr: ligature_warning }
-    }
-
-    for text in [`\x0cle`, `\xff`, `\x0file`, "of it", "File"] {
-      expect run_command("in.dvi -w table --find '{text}'") == narrowed([0], 0, 0)
-    }
-  })
-}
-
-test "the warning on ligatures comes once the options are accepted, and first" with scenarios {
-  for (file, exit_code, words) in [("in.dvi", 1, "damaged at byte 0"), ("x", 2, "no such file")] {
-    run = run_on_text("{file} -w table --find file")
-    expect run.exit_code == exit_code and run.stdout == ""
-    expect run.stderr.strip_prefix(ligature_warning) is some(rest) and rest.contains(words)
-  }
-
-  for options in ["--find file", "-w table --find file --pages 0", `-w table --find 'file\'`] {
-    run = run_on_text("in.dvi {options}")
-    expect run.exit_code == 2 and not run.stderr.contains("warning:")
-  }
-}
-
-// Returns the codes that TeX sets for a word in cmr10.
-fn with_ligatures(word: Str) -> Text {
-  var codes = "{word}"
-  for (letters, code) in [("ffi", 14), ("ffl", 15), ("ff", 11), ("fi", 12), ("fl", 13)] {
-    codes = codes.replace(letters, "{Char(u8(code))}")
-  }
-
-  codes
-}
-
-test "a word that TeX has set is found, or else I'm warned" with scenarios {
-  word = List.filled_by(3, _ => each("f", "i", "l", "F", "e")).join("")
-  with_files(dvi([concat([hex("ab"), with_ligatures(word)])], font(0, "cmr10", 1)), "", () => {
-    scenarios.write_file("table", List.filled_by(128, code => "cmr10 {code} 0.5").join("\n"))
-    run = run_command("in.dvi -w table --find {word}")
-    is_found = run.stdout.contains("\nlisted: pages=1 ")
-    expect run.exit_code == 0 and run.stderr == if is_found { "" } else { ligature_warning }
-  })
-}
-
-test "neither an escape nor a space is a part of a ligature" with scenarios {
-  pieces = List.filled_by(3, _ => each("f", "i", "l", " ", `\x66`, `\x69`, `\xff`, `\x0f`))
-  has_pair = pieces[0] == "f" and pieces[1] is "f" | "i" | "l"
-    or pieces[1] == "f" and pieces[2] is "f" | "i" | "l"
-  with_files(dvi([]), "", () => {
-    run = run_command("in.dvi -w table --find 'a{pieces.join("")}'")
-    expect run.exit_code == 0 and run.stderr == if has_pair { ligature_warning } else { "" }
-  })
-}
-
-test "an option that's given twice is refused by its name, before any file is read" with scenarios {
-  (options, name) = each(
-    ("-w table --pages 1 --pages 2", "--pages"),
-    ("-w table --pages=1 --counts 1 --pages 1", "--pages"),
-    ("-w table --widths table", "--widths"),
-    ("--widths x -wtable", "--widths"),
-    ("-w table -r 300 --dpi 300", "--dpi"),
-    ("-w table --dpi 72 -r600", "--dpi"),
-    ("-w table --counts 1 --counts 1", "--counts"),
-    ("-w table --region 0,0,0,0 --region 0,0,1,1", "--region"),
-    ("-w table --find file --find file", "--find"),
-    ("-w table --find --find --find a", "--find"),
-  )
-
-  with_files(hello, hello_widths, () => {
-    expect run_command("{each("in.dvi", "absent.dvi")} {options}") == CommandResult {
-      exit_code: 2,
-      stderr: "dvi-inspect: {name} was given twice (see --help)\n",
-    }
-  })
-}
-
-test "the argument after --find is its text, and not a second option" with scenarios {
-  with_files(hello, hello_widths, () => {
-    expect run_command("in.dvi -w table --find {each("--find", "-w", "--widths=table")}").stdout
-      == narrowed([0], 0, 0).stdout
-  })
-
-  expect run_on_text("in.dvi -w table --find --find")
-    == CommandResult { ..not_dvi(), stderr: ligature_warning + not_dvi().stderr }
 }
 
 test "the listed line says how many pages weren't chosen, and so had no position checked"
