@@ -1,11 +1,11 @@
 // How damage is told, and that no table and no choice of pages hides it.
 import server/scenarios { CommandResult, run_command }
 import ../main { with_files }
-import ../testing/example { hello, hello_widths, lines_at, report_before }
+import ../testing/example { hello, hello_report, hello_widths, lines_at, report_before }
 import ../testing/faulty_files { Fault, SoundCommand, faulty_file }
 import ../testing/sample_files { number, patched }
 import ../testing/small_tables { Known, full_table, table_of }
-import ../testing/stderr { damaged, lacking }
+import ../testing/stderr { damaged, lacking, ligature_warning, no_width, zeros_warning }
 
 test "a damaged file is listed as far as the damage" with scenarios {
   (at, offset, problem) = each(
@@ -31,6 +31,13 @@ test "damage is found on a page that isn't chosen" with scenarios {
       stdout: lines_at([0]),
       stderr: damaged(109, "this pop has no push to match it"),
     }
+  })
+}
+
+test "a font's folder and name are compared only after they're joined" with scenarios {
+  // The postamble's font becomes "mr10" in the folder "c".
+  with_files(patched(hello, 231, [1, 4]), hello_widths, () => {
+    expect run_command("in.dvi -w table") == CommandResult { stdout: hello_report.utf8_lossy() }
   })
 }
 
@@ -66,6 +73,20 @@ test "damage in the postamble is told after every missing width" with scenarios 
       stdout: report_before(91),
       stderr: lacking([72, 101, 108, 111, 119, 114, 100, 50])
         + damaged(188, "the postamble's stack depth is 0, but the pages need 1"),
+    }
+  })
+}
+
+test "with every kind of message at once, each comes in its turn and damage is last"
+    with scenarios {
+  with_files(concat([hello[..187], List.filled(64, u8(0)), hello[187..]]), hello_widths, () => {
+    expect run_command("in.dvi -w table --find fl") == CommandResult {
+      exit_code: 1,
+      stdout: lines_at([0]),
+      stderr: ligature_warning
+        + no_width("cmr10", 0, 187)
+        + zeros_warning(187)
+        + damaged(302, "the trailer's backpointer is 188, but the postamble starts at byte 252"),
     }
   })
 }

@@ -60,3 +60,8 @@ test "neither an escape nor a space is a part of a ligature" with scenarios {
     expect run.exit_code == 0 and run.stderr == if has_pair { ligature_warning } else { "" }
   })
 }
+
+test "plain letters straight after an escape get the warning" with scenarios {
+  run = run_on_text(`absent.dvi -w table --find '\xfffi'`)
+  expect run.exit_code == 2 and run.stdout == "" and run.stderr.starts_with(ligature_warning)
+}

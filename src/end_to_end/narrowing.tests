@@ -7,6 +7,7 @@ import ../testing/crowded_files {
 }
 import ../testing/example { hello, hello_widths, lines_at, narrowed }
 import ../testing/narrowing_model { Wishes }
+import ../testing/sample_files { hex, patched }
 import ../testing/small_tables { full_table }
 import ../testing/stderr { lacking }
 
@@ -47,6 +48,18 @@ test "a text is found across moves, but not across pages" with scenarios {
       == narrowed([0, 20, 95, 101], 1, 2)
     expect run_command("in.dvi -w table --find d2") == narrowed([0], 0, 0)
     expect run_command("in.dvi -w table --find -w") == narrowed([0], 0, 0)
+  })
+}
+
+test "a character that's put is a part of a match, even outside the region" with scenarios {
+  put = "166:   char h=0 v=0 hh=0 vv=0 font=0 name=cmr10 code=65 (A)\n"
+  with_files(patched(hello, 165, hex("ab 85 41" + "8a".repeat(13))), "cmr10 50 0.500002", () => {
+    expect run_command("in.dvi -w table --pages 2 --find A2") == CommandResult {
+      stdout: lines_at([0, 120]) + put + narrowed([186], 1, 2, unchecked: 1).stdout,
+    }
+
+    expect run_command("in.dvi -w table --pages 2 --find A2 --region 0,1,0,42")
+      == narrowed([0, 120, 186], 1, 1, unchecked: 1)
   })
 }
 

@@ -27,6 +27,7 @@ test "a malformed value is refused by its option's name, before any file is read
     ("--counts", "1..2"),
     ("--counts", "-*"),
     ("--region", "2,0,1,0"),
+    ("--region", "0,0,+1,1"),
     ("--find", "' '"),
     ("--find", `'a\b'`),
   )
@@ -38,9 +39,15 @@ test "a malformed value is refused by its option's name, before any file is read
   })
 }
 
+test "a resolution has at most three decimal places" with scenarios {
+  run = run_on_text("in.dvi -w table --dpi 72.2701")
+  expect run.exit_code == 2 and run.stdout == "" and run.stderr.contains("--dpi")
+}
+
 test "well-formed options get as far as reading the file" with scenarios {
   options = each(
     `-w table --pages 40-,2,5-7,6 --counts -3.*.0 --region -10,-20,-10,300 --find 'the \x0Cle'`,
+    "-w table -r 1000000 --pages 007- --counts 01.* --region -01,00,01,02",
     "--pages none",
   )
 

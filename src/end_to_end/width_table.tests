@@ -114,3 +114,11 @@ test "only --pages none goes without a table, and one that's given is still read
     expect run_command("in.dvi -w table --pages none").stderr.contains("table: line 1: ")
   })
 }
+
+test "a width needs a digit before its point" with scenarios {
+  with_files(hello, "cmr10 72 .75", () => {
+    run = run_command("in.dvi -w table")
+    expect run.exit_code == 2 and run.stdout == ""
+    expect run.stderr.contains("line 1: the width must be a fraction")
+  })
+}
