@@ -18,6 +18,7 @@ import ./search
 import ./sieve { Selection, Sieve }
 import ./structure
 import ./widths { BadLine, Widths }
+import ./messages
 
 // Lists where each character and rule of a DVI file lands, and checks the file's backpointers.
 data Options {
@@ -106,7 +107,7 @@ fn main() -> u8 {
 fn run(options: Options) -> u8 {
   selection = options.selection()
   if options.find is some(given) and search.has_ligature_letters(given.text()) {
-    warn(none, report.ligatures)
+    warn(none, messages.ligatures)
   }
 
   file = read_dvi(options.file.path())
@@ -173,10 +174,10 @@ fn print_report(
           narrowing.sift(offset, finding, (at, kept) => add(report.line(at, kept, options.dpi)))
         :finding(finding) => add(report.line(offset, finding, options.dpi))
         :missing_width(missing) =>
-          _ = complain(exit_cannot_inspect, options.widths, report.missing_width(offset, missing))
+          _ = complain(exit_cannot_inspect, options.widths, messages.missing_width(offset, missing))
       }
     },
-    start => warn(options.file, report.overwritten(start)),
+    start => warn(options.file, messages.overwritten(start)),
   )
 
   if is_narrowed {

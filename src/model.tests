@@ -6,6 +6,7 @@ import ./pixels { Resolution }
 import ./report
 import ./testing/sample_files { dvi, font, hex, number }
 import ./widths
+import ./messages
 
 type Pick = Int where 0 <= it <= 2
 type Dpi = Int where 1 <= it <= 30
@@ -218,7 +219,7 @@ fn compare_with_model(
         :finding(finding) => if finding is :character(_, _, _) | :rule(_, _, _) | :special(_, _) {
           listed.push(report.line(at, finding, resolution))
         }
-        :missing_width(missing) => listed.push(report.missing_width(at, missing))
+        :missing_width(missing) => listed.push(messages.missing_width(at, missing))
       }
     },
     _ => {},

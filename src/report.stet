@@ -6,8 +6,6 @@ import ./inspector { Finding, Place }
 import ./pixels { Resolution }
 import ./sieve { Tally }
 import ./spelling
-import ./widths { MissingWidth }
-import ./zeros
 
 pub fn line(offset: Size, finding: Finding, resolution: Resolution) -> Text {
   claim spelling.is_safe_line(result.bytes)
@@ -61,21 +59,6 @@ pub fn verdict(page_count: Int) -> Text {
 
   "ok: {pages_text(page_count)}, and every backpointer matches\n"
 }
-
-// The message for standard error, which names the character as the table has to.
-pub fn missing_width(offset: Size, missing: MissingWidth) -> Text {
-  "no width for {missing.font_name} {missing.code}, which is set at byte {offset}"
-}
-
-// The warning for a stretch of zeros.
-pub fn overwritten(start: Size) -> Text {
-  "{zeros.min_stretch} or more commands in a row are zeros from byte {start},"
-    + " so this page may have been overwritten"
-}
-
-// The warning for a text that has the letters of a ligature.
-pub const ligatures = "--find may miss matches that are set with a ligature."
-  + ` In cmr10, ff, fi, fl, ffi and ffl are \x0b to \x0f`
 
 fn pages_text(count: Int) -> Text {
   if count == 1 { "1 page" } else { "{count} pages" }
