@@ -71,6 +71,7 @@ fn Options.selection(self) -> Selection fails BadOption {
   selection
 }
 
+const exit_sound: u8 = 0
 const exit_damaged: u8 = 1
 const exit_cannot_inspect: u8 = 2
 
@@ -93,18 +94,29 @@ fn main() -> u8 {
   claim if result == 0 { report.verdict called or cli.report called }
 
   options = cli.read<Options>("dvi-inspect", reject_repeats: true) catch e { return cli.report(e) }
-  run(options) catch e {
-    match e {
-      io.Error(error) => io.report(exit_cannot_inspect, "dvi-inspect: {error}")
-      BadOption(bad) => complain(exit_cannot_inspect, none, "{bad.message} (see --help)")
-      BadLine(bad) =>
-        complain(exit_cannot_inspect, options.widths, "line {bad.number}: {bad.mistake.message}")
-      Damage(found) => complain(exit_damaged, options.file, found.text())
+
+  // Failures are handled inside, since `with_stdout` only checks the output if its closure
+  // succeeds.
+  var exit_code = exit_sound
+  io.with_stdout(add => {
+    run(options, add) catch e {
+      exit_code = if e is Damage(_) { exit_damaged } else { exit_cannot_inspect }
+      match e {
+        BadOption(bad) => complain(none, "{bad.message} (see --help)")
+        BadLine(bad) => complain(options.widths, "line {bad.number}: {bad.mistake.message}")
+        Damage(found) => complain(options.file, found.text())
+        IncompleteTable(_) => {}       // Each missing width has been named already.
+        io.Error(error) => fail error  // This is told below, as a failure of the last write is.
+      }
     }
+  }) catch e {
+    return io.report(exit_cannot_inspect, "dvi-inspect: {e}")
   }
+
+  exit_code
 }
 
-fn run(options: Options) -> u8 {
+fn run(options: Options, add: fn([u8]) fails io.Error) {
   selection = options.selection()
   if options.find is some(given) and search.has_ligature_letters(given.text()) {
     warn(none, messages.ligatures)
@@ -112,16 +124,7 @@ fn run(options: Options) -> u8 {
 
   file = read_dvi(options.file.path())
   table = if options.widths is some(given) { read_widths(given.path()) } else { Widths() }
-
-  // Damage is handled inside, since `with_stdout` only checks the output if its closure succeeds.
-  var exit_code: u8 = 0
-  io.with_stdout(add => {
-    exit_code = inspect_file(options, selection, file, table, add) catch Damage(found) {
-      complain(exit_damaged, options.file, found.text())
-    }
-  })
-
-  exit_code
+  print_report(options, selection, file, table, add)
 }
 
 // Refuses another kind of file by its first byte, since the rest may be huge.
@@ -134,21 +137,6 @@ fn read_dvi(path: Path) -> List<u8> {
 
 fn read_widths(path: Path) -> Widths {
   widths.parse(io.reader(path).read_all(max_input_size).utf8_lossy())
-}
-
-// Returns the exit code, unless the file is damaged.
-fn inspect_file(
-  options: Options,
-  selection: Selection,
-  file: [u8],
-  table: Widths,
-  add: fn([u8]) fails io.Error,
-) -> u8 {
-  print_report(options, selection, file, table, add) catch IncompleteTable {} {
-    return exit_cannot_inspect
-  }
-
-  0
 }
 
 fn print_report(
@@ -173,8 +161,7 @@ fn print_report(
         :finding(finding) if is_narrowed =>
           narrowing.sift(offset, finding, (at, kept) => add(report.line(at, kept, options.dpi)))
         :finding(finding) => add(report.line(offset, finding, options.dpi))
-        :missing_width(missing) =>
-          _ = complain(exit_cannot_inspect, options.widths, messages.missing_width(offset, missing))
+        :missing_width(missing) => complain(options.widths, messages.missing_width(offset, missing))
       }
     },
     start => warn(options.file, messages.overwritten(start)),
@@ -187,12 +174,15 @@ fn print_report(
   add(report.verdict(page_count))
 }
 
-// Prints a message on standard error, after any file that it's about, and returns the exit code.
-fn complain(exit_code: u8, about: cli.File?, message: Str) -> u8 {
+// Prints a message on standard error, after the name of any file that it's about.
+fn complain(about: cli.File?, message: Str) {
   line = system.unquoted_line(message)
-  file = about else return io.report(exit_code, "dvi-inspect: {line}")
-  io.report(exit_code, "dvi-inspect: {file}: {line}")
+  if about is some(file) {
+    Log.line("dvi-inspect: {file}: {line}")
+  } else {
+    Log.line("dvi-inspect: {line}")
+  }
 }
 
 // A warning changes neither the report nor the exit code.
-fn warn(about: cli.File?, message: Str) { _ = complain(0, about, "warning: {message}") }
+fn warn(about: cli.File?, message: Str) { complain(about, "warning: {message}") }
