@@ -1,4 +1,5 @@
 // Carries out a DVI file's commands, and says what each of them puts where.
+import hint
 import ./commands { Advance, Command, Page, Postamble, Preamble, Rule, Trailer }
 import ./damage { Damage, Problem }
 import ./fonts { Font, Fonts }
@@ -32,28 +33,29 @@ pub data Place { h: i32, v: i32, hh: Pixels, vv: Pixels }
 pub data PixelSize { width: Extent, height: Extent }
 
 // Something to tell the user about a command.
-pub type Notice = finding(Finding) | missing_width(MissingWidth)
+pub type Notice =
+  | finding(Finding)
+  | missing_width(MissingWidth)
+  | zeros(start: Size)  // This command makes a stretch of zeros long enough to warn of.
 
 // No damage was found, but the table lacks a width, so only a part of the file was listed.
 pub data IncompleteTable {}
 
 // Passes each notice and its offset to `tell`, in order, until the file ends or is found damaged.
 // The findings stop at the first missing width, but the check goes on, and passes on each missing
-// width once. A page that isn't chosen is checked too, but needs no widths, and only its fonts are
-// passed on. As soon as a stretch of zeros on any page is long enough, `warn_of_zeros` gets the
-// offset where it starts. Returns the number of pages, chosen or not.
+// width once. A page that isn't chosen is checked too, but needs no widths, and only its fonts
+// and its stretches of zeros are passed on. Returns the number of pages, chosen or not.
 pub fn inspect<E>(
   file: [u8],
   table: Widths,
   resolution: Resolution,
   choice: PageChoice,
   tell: fn(Size, Notice) fails E,
-  warn_of_zeros: fn(Size),
 ) -> Size fails E | Damage | IncompleteTable {
   claim if succeeds { linking.is_linked(file) }
 
   var transcript = Transcript()
-  list_findings(file, table, resolution, choice, edit transcript, tell, warn_of_zeros)
+  list_findings(file, table, resolution, choice, edit transcript, tell)
 }
 
 // This is `inspect` with a transcript, so that its claims can say what has been listed.
@@ -64,7 +66,6 @@ fn list_findings<E>(
   choice: PageChoice,
   edit transcript: Transcript,
   tell: fn(Size, Notice) fails E,
-  warn_of_zeros: fn(Size),
 ) -> Size fails E | Damage | IncompleteTable {
   proved require transcript.entries.is_empty() and transcript.zeros.is_empty()
   claim if succeeds { linking.is_linked(file) }
@@ -116,7 +117,10 @@ fn list_findings<E>(
     prove offset == next
     prove offset < file.size and command == opcodes.command_at(file, offset)
     spec next = opcodes.next_command(file, offset)
-    if watch.advance(file, offset) is some(start) { transcript.pass_on_zeros(start, warn_of_zeros) }
+    if watch.advance(file, offset) is some(start) {
+      hint.cold_path()  // Without this, a second call of `tell` slows every command.
+      transcript.pass_on(offset, :zeros(start), tell)
+    }
 
     if inspector.step(file, offset, command, table) is some(notice) {
       transcript.pass_on(offset, notice, tell)
@@ -162,7 +166,7 @@ fn Inspector.step(edit self, file: [u8], offset: Size, command: Command, table: 
     pending = (old self).yet_to_list(file, offset, table)
     later = @yet_to_list(file, opcodes.next_command(file, offset), table)
     if result is some(notice) {
-      pending == [Entry { offset, item: notice.as_item() }] + later
+      notice.as_item() is some(item) and pending == [Entry { offset, item }] + later
     } else {
       pending == later
     }
@@ -307,11 +311,12 @@ spec fn Inspector.yet_to_list(self, file: [u8], at: Int, table: Widths) -> [Entr
   @machine().listing_from(file, at, table, @scale)
 }
 
-// A notice in those terms.
-pub spec fn Notice.as_item(self) -> Item {
+// A notice in those terms, or none if it's no part of the listing.
+pub spec fn Notice.as_item(self) -> Item? {
   match self {
     :finding(finding) => finding.as_item()
     :missing_width(missing) => :missing_width(missing)
+    :zeros(_) => none
   }
 }
 

@@ -11,18 +11,11 @@ fn with_fonts(pages: [Str], max_depth: Int = 1) -> List<u8> {
 // in font 0 is 182,045 units, or 11.53 pixels.
 fn places(file: [u8], choice: PageChoice = PageChoice {}) -> List<Text> {
   var found = List<Text>()
-  _ = inspect(
-    file,
-    widths.parse("cmr10 108 0.277779"),
-    300,
-    choice,
-    (_, notice) => {
-      if notice is :finding(:character(at, _, _) | :rule(at, _, _) | :special(at, _)) {
-        found.push("{at.h} {at.v} {at.hh} {at.vv}")
-      }
-    },
-    _ => {},
-  )
+  _ = inspect(file, widths.parse("cmr10 108 0.277779"), 300, choice, (_, notice) => {
+    if notice is :finding(:character(at, _, _) | :rule(at, _, _) | :special(at, _)) {
+      found.push("{at.h} {at.v} {at.hh} {at.vv}")
+    }
+  })
 
   found
 }
@@ -66,16 +59,10 @@ test "a put doesn't move, and needs no width" {
 
 test "a set needs a width for that very code" {
   var named = List<(Int, MissingWidth)>()
-  expect inspect(
-    with_fonts(["ab 81 016c"]),
-    widths.parse("cmr10 108 1"),
-    300,
-    PageChoice {},
-    (offset, notice) => {
-      if notice is :missing_width(missing) { named.push((offset, missing)) }
-    },
-    _ => {},
-  ) fails IncompleteTable {}
+  file = with_fonts(["ab 81 016c"])
+  expect inspect(file, widths.parse("cmr10 108 1"), 300, PageChoice {}, (offset, notice) => {
+    if notice is :missing_width(missing) { named.push((offset, missing)) }
+  }) fails IncompleteTable {}
 
   expect named == [(103, MissingWidth { font_name: "cmr10", code: 364 })]
 }
@@ -148,14 +135,9 @@ test "with any one byte changed, a file is listed or refused at a place inside i
   table = widths.parse(hello_widths.utf8_lossy())
   for at in 0..hello.size {
     for byte in 0..256 {
-      _ = inspect(
-        patched(hello, at, [u8(byte)]),
-        table,
-        300,
-        PageChoice {},
-        (offset, _) => { expect offset < hello.size },
-        _ => {},
-      ) catch e {
+      _ = inspect(patched(hello, at, [u8(byte)]), table, 300, PageChoice {}, (offset, _) => {
+        expect offset < hello.size
+      }) catch e {
         match e {
           Damage(found) => expect 0 <= found.offset <= hello.size
           IncompleteTable(_) => {}

@@ -151,21 +151,15 @@ fn print_report(
 
   is_narrowed = selection.narrows()
   var narrowing = Sieve(selection)
-  page_count = inspector.inspect(
-    file,
-    table,
-    options.dpi,
-    selection.pages,
-    (offset, notice) => {
-      match notice {
-        :finding(finding) if is_narrowed =>
-          narrowing.sift(offset, finding, (at, kept) => add(report.line(at, kept, options.dpi)))
-        :finding(finding) => add(report.line(offset, finding, options.dpi))
-        :missing_width(missing) => complain(options.widths, messages.missing_width(offset, missing))
-      }
-    },
-    start => warn(options.file, messages.overwritten(start)),
-  )
+  page_count = inspector.inspect(file, table, options.dpi, selection.pages, (offset, notice) => {
+    match notice {
+      :finding(finding) if is_narrowed =>
+        narrowing.sift(offset, finding, (at, kept) => add(report.line(at, kept, options.dpi)))
+      :finding(finding) => add(report.line(offset, finding, options.dpi))
+      :missing_width(missing) => complain(options.widths, messages.missing_width(offset, missing))
+      :zeros(start) => warn(options.file, messages.overwritten(start))
+    }
+  })
 
   if is_narrowed {
     add(report.tally(narrowing.listed, page_count - narrowing.chosen_pages))

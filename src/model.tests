@@ -209,21 +209,15 @@ fn compare_with_model(
   resolution = Resolution.units(1000 * dpi)
   choice = PageChoice { ranges: chosen?.map(place => PageRange { first: place, last: place }) }
   var listed = List<Text>()
-  page_count: Int? = inspector.inspect(
-    file,
-    table,
-    resolution,
-    choice,
-    (at, notice) => {
-      match notice {
-        :finding(finding) => if finding is :character(_, _, _) | :rule(_, _, _) | :special(_, _) {
-          listed.push(report.line(at, finding, resolution))
-        }
-        :missing_width(missing) => listed.push(messages.missing_width(at, missing))
+  page_count: Int? = inspector.inspect(file, table, resolution, choice, (at, notice) => {
+    match notice {
+      :finding(finding) => if finding is :character(_, _, _) | :rule(_, _, _) | :special(_, _) {
+        listed.push(report.line(at, finding, resolution))
       }
-    },
-    _ => {},
-  ) catch IncompleteTable {} {
+      :missing_width(missing) => listed.push(messages.missing_width(at, missing))
+      :zeros(_) => {}  // These have a model of their own, in end_to_end/zeros.tests.
+    }
+  }) catch IncompleteTable {} {
     none
   }
 

@@ -2,6 +2,8 @@
 import ./inspector { Notice }
 import ./typesetting { Entry }
 
+// The zeros are recorded apart, because the claims compare them with another account. The entries
+// depend on the table and the choice of pages, and the zeros only on the file's bytes.
 pub type Transcript {
   pub readonly entries: ProofOnly<List<Entry>> = proof_only([]),
   pub readonly zeros: ProofOnly<List<Int>> = proof_only([]),  // where each stretch of them starts
@@ -20,16 +22,18 @@ pub fn Transcript.pass_on<E>(
   notice: Notice,
   tell: fn(Size, Notice) fails E,
 ) fails E {
-  claim @entries == old @entries + [Entry { offset, item: notice.as_item() }]
+  claim @entries == old @entries + entries_for(offset, notice)
+  claim @zeros == old @zeros + zeros_for(notice)
 
-  @entries = proof_only(@entries + [Entry { offset, item: notice.as_item() }])
+  @entries = proof_only(@entries + entries_for(offset, notice))
+  @zeros = proof_only(@zeros + zeros_for(notice))
   tell(offset, notice)
 }
 
-// The same goes for a stretch of zeros.
-pub fn Transcript.pass_on_zeros(edit self, start: Size, warn: fn(Size)) {
-  claim @zeros == old @zeros + [start]
+spec fn entries_for(offset: Int, notice: Notice) -> [Entry] {
+  if notice.as_item() is some(item) { [Entry { offset, item }] } else { [] }
+}
 
-  @zeros = proof_only(@zeros + [start])
-  warn(start)
+spec fn zeros_for(notice: Notice) -> [Int] {
+  if notice is :zeros(start) { [start] } else { [] }
 }
