@@ -91,15 +91,15 @@ fn list_findings<E>(
   claim if fails IncompleteTable {} { transcript.names_a_width() }
 
   // Each stretch of zeros is told of once, whatever the table and the choice, and nothing else is.
-  // Damage hides none whose first 64 commands come before it, and none is told of from beyond it.
+  // Damage hides none that's long enough before it, and none is told of from beyond it.
   claim transcript.zeros.is_prefix_of(stretches.starts(file))
   claim if succeeds or fails IncompleteTable {} { transcript.zeros == stretches.starts(file) }
   claim if fails Damage(damage) {
     every index, start in stretches.starts(file) {
       if index < transcript.zeros.size {
-        start + 63 <= damage.offset
+        stretches.completed_at(start) <= damage.offset
       } else {
-        start + 63 >= damage.offset
+        stretches.completed_at(start) >= damage.offset
       }
     }
   }
@@ -112,7 +112,7 @@ fn list_findings<E>(
     invariant inspector.is_listing() == not transcript.names_a_width()
     invariant stretches.are_zeros(file, next - watch.count, next)
     invariant transcript.zeros + watch.yet_to_find(file, next) == stretches.starts(file)
-    invariant every start in transcript.zeros { start + 64 <= next }
+    invariant every start in transcript.zeros { stretches.completed_at(start) < next }
 
     prove offset == next
     prove offset < file.size and command == opcodes.command_at(file, offset)

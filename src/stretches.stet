@@ -2,7 +2,14 @@
 // so no table and no choice of pages can change it.
 import ./opcodes
 
-// The first command of each stretch of 64 or more that are the byte 0, in order.
+// How many zeros in a row make a stretch. The program has its own number, `zeros.min_stretch`, so
+// that a slip in either one fails the proofs.
+pub const min_length = 64
+
+// The command that makes a stretch long enough, given where it starts.
+pub spec fn completed_at(start: Int) -> Int { start + min_length - 1 }
+
+// The first command of each stretch, in order.
 pub spec fn starts(file: [u8]) -> [Int] { starts_from(file, 0, false) }
 
 // Steps through the commands from `at`, so that the zeros inside another command don't count.
@@ -12,7 +19,7 @@ pub spec fn starts_from(file: [u8], at: Int, follows_zero: Bool) -> [Int] {
 
   if at < 0 or at >= file.size { return [] }
   later = starts_from(file, opcodes.next_command(file, at), file[at] == 0)
-  if not follows_zero and are_zeros(file, at, at + 64) { [at] + later } else { later }
+  if not follows_zero and are_zeros(file, at, at + min_length) { [at] + later } else { later }
 }
 
 pub spec fn are_zeros(file: [u8], from: Int, to: Int) -> Bool {

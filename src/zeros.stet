@@ -3,6 +3,7 @@
 import ./opcodes
 import ./stretches
 
+// The claims don't use this, but their own `stretches.min_length`.
 pub const min_stretch = 64
 
 // `count` is how many of the latest commands were zeros.
@@ -17,7 +18,7 @@ pub fn Zeros.advance(edit self, file: [u8], offset: Size) -> Size? {
   spec next = opcodes.next_command(file, offset)
   claim if next <= file.size { stretches.are_zeros(file, next - @count, next) }
   claim if result is some(start) {
-    start + 63 == offset
+    stretches.completed_at(start) == offset
       and (old self).yet_to_find(file, offset) == [start] + @yet_to_find(file, next)
   } else {
     (old self).yet_to_find(file, offset) == @yet_to_find(file, next)
@@ -33,11 +34,12 @@ pub spec fn Zeros.yet_to_find(self, file: [u8], at: Int) -> [Int] {
 
   claim if at == file.size { result.is_empty() }
   claim if at == 0 and @count == 0 { result == stretches.starts(file) }
-  claim every start in result { start + 63 >= at }
+  claim every start in result { stretches.completed_at(start) >= at }
 
   start = at - @count
   later = stretches.starts_from(file, at, @count > 0)
-  if 0 < @count < 64 and stretches.are_zeros(file, start, start + 64) {
+  last = stretches.completed_at(start)
+  if start < at <= last and stretches.are_zeros(file, start, last + 1) {
     [start] + later
   } else {
     later
