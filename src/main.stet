@@ -64,7 +64,7 @@ fn Options.selection(self) -> Selection fails BadOption {
   }
 
   if @find is some(given) {
-    selection.text = search.parse(given.text()) else fail BadOption.find
+    selection.query = search.parse(given.text()) else fail BadOption.find
   }
 
   if @widths is none and not selection.pages.is_no_pages() { fail BadOption.no_widths }
@@ -118,7 +118,7 @@ fn main() -> u8 {
 
 fn run(options: Options, add: fn([u8]) fails io.Error) {
   selection = options.selection()
-  if options.find is some(given) and search.has_ligature_letters(given.text()) {
+  if selection.query is some(query) and query.has_ligature_letters {
     warn(none, messages.ligatures)
   }
 

@@ -3,9 +3,15 @@
 
 pub type Codes = List<i32> where it.size > 0
 
+// What the text of `--find` asks for.
+pub data Query {
+  codes: Codes,
+  has_ligature_letters: Bool,  // ff, fi or fl as plain letters, side by side
+}
+
 // Reads printable ASCII, in which spaces are ignored and `\x0c` stands for the code 12.
-pub fn parse(text: Str) -> Codes? {
-  var codes = List<i32>(), rest = text.bytes
+pub fn parse(text: Str) -> Query? {
+  var codes = List<i32>(), has_ligature_letters = false, rest = text.bytes
   while not rest.is_empty() {
     match rest {
       ['\\', 'x', high, low, ..] => {
@@ -13,6 +19,7 @@ pub fn parse(text: Str) -> Codes? {
         rest = rest[4..]
       }
       [byte, ..] if byte is ' '..='~' and byte != '\\' => {
+        if rest is ['f', 'f' | 'i' | 'l', ..] { has_ligature_letters = true }
         if byte != ' ' { codes.push(byte) }
         rest = rest[1..]
       }
@@ -20,21 +27,7 @@ pub fn parse(text: Str) -> Codes? {
     }
   }
 
-  Codes.of(codes)
-}
-
-// Whether a text that `parse` accepts has ff, fi or fl as plain letters, side by side.
-pub fn has_ligature_letters(text: Str) -> Bool {
-  var rest = text.bytes
-  while not rest.is_empty() {
-    match rest {
-      ['f', 'f' | 'i' | 'l', ..] => return true
-      ['\\', 'x', _, _, ..] => rest = rest[4..]
-      else => rest = rest[1..]
-    }
-  }
-
-  false
+  Query { codes: try Codes.of(codes), has_ligature_letters }
 }
 
 pub type Search {

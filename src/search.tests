@@ -1,6 +1,6 @@
 expect parse(`l\x6F w`) == parse("low")
-expect parse(` \x0c\x0Cc!~`) == Codes.of([12, 12, 99, 33, 126])
-expect parse(`\x00\xff\x20\x5cx41`) == Codes.of([0, 255, 32, 92, 120, 52, 49])
+expect parse(` \x0c\x0Cc!~`)?.codes == Codes.of([12, 12, 99, 33, 126])
+expect parse(`\x00\xff\x20\x5cx41`)?.codes == Codes.of([0, 255, 32, 92, 120, 52, 49])
 
 test "a text with no code, a stray backslash or anything but printable ASCII is refused" {
   for text in ["", "  ", "a\tb", "a\n", "\u{7f}", "é"] { expect parse(text) is none }

@@ -5,13 +5,13 @@ import ./fonts { Font }
 import ./inspector { Finding, PixelSize, Place }
 import ./page_choice { PageChoice }
 import ./region { Region }
-import ./search { Codes, Search }
+import ./search { Query, Search }
 
 // All that the user has asked to narrow the report to.
 pub data Selection {
   pages: PageChoice = PageChoice {},
   region: Region? = none,
-  text: Codes? = none,
+  query: Query? = none,
 }
 
 // Whether any option was given, even one that passes everything.
@@ -34,7 +34,7 @@ data HeldPage { offset: Size, number: Int, page: Page }
 data HeldCharacter { offset: Size, place: Place, font: Font, code: i32 }
 
 pub fn Sieve.new(selection: Selection) -> Sieve {
-  Sieve { region: selection.region, search: selection.text.map(codes => Search(codes)) }
+  Sieve { region: selection.region, search: selection.query.map(query => Search(query.codes)) }
 }
 
 // Takes the next finding, and passes those that are kept to `print`, in file order.
