@@ -161,9 +161,7 @@ fn print_report(
     }
   })
 
-  if is_narrowed {
-    add(report.tally(narrowing.listed, page_count - narrowing.chosen_pages))
-  }
+  if is_narrowed { add(report.tally(narrowing.tally(page_count))) }
 
   add(report.verdict(page_count))
 }

@@ -3,8 +3,8 @@ import ./ascii
 import ./commands { Preamble, Units }
 import ./escaping
 import ./inspector { Finding, Place }
+import ./page_lines { Tally }
 import ./pixels { Resolution }
-import ./sieve { Tally }
 import ./spelling
 
 pub fn line(offset: Size, finding: Finding, resolution: Resolution) -> Text {
@@ -45,12 +45,12 @@ pub fn line(offset: Size, finding: Finding, resolution: Resolution) -> Text {
 }
 
 // In a narrowed report, this comes just before the verdict.
-pub fn tally(listed: Tally, unchosen_pages: Int) -> Text {
+pub fn tally(listed: Tally) -> Text {
   claim ascii.is_plain_line(result.bytes)
 
   counts = "listed: pages={listed.pages} marks={listed.marks}"
-  if unchosen_pages == 0 { return "{counts}\n" }
-  "{counts} (positions not checked on {pages_text(unchosen_pages)})\n"
+  if listed.unchecked_pages == 0 { return "{counts}\n" }
+  "{counts} (positions not checked on {pages_text(listed.unchecked_pages)})\n"
 }
 
 // Only the report of a sound file ends with this line.
