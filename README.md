@@ -149,9 +149,9 @@ Every standard command, opcodes 0 to 249, is read. These aren't covered:
 
 ## What's proved, and what's tested
 The claims compare the program with a second account of the format, which starts from the file's
-bytes: [linking](src/linking.stet), [opcodes](src/opcodes.stet),
-[typesetting](src/typesetting.stet), [spelling](src/spelling.stet) and
-[stretches](src/stretches.stet).
+bytes: [linking](src/spec/linking.stet), [opcodes](src/spec/opcodes.stet),
+[typesetting](src/spec/typesetting.stet), [spelling](src/spec/spelling.stet) and
+[stretches](src/spec/stretches.stet).
 
 **Proved, for every file:**
 - **Backpointers.** The `ok:` line and exit code 0 are only given for a file whose backpointers all
@@ -164,7 +164,7 @@ bytes: [linking](src/linking.stet), [opcodes](src/opcodes.stet),
 - **Quoted text.** A special's line, and the preamble's, ends with its own bytes in quotes, shown as
   text or escaped just as "The report" says. Undoing the escapes gives back exactly those bytes.
 - **Choosing pages.** A page is chosen just when it passes `--pages` and `--counts`. If no width is
-  missing, a chosen page has [the same marks at the same positions](src/choice_rules.stet) as in the
+  missing, a chosen page has [the same marks at the same positions](src/spec/choice_rules.stet) as in the
   full listing.
 - **Regions and matches.** A mark counts as in the region just when one of its pixels is. Given a
   page's character codes in order, the search finds every match of the text, and nothing else.
@@ -177,7 +177,7 @@ bytes: [linking](src/linking.stet), [opcodes](src/opcodes.stet),
 - **Missing widths.** Nothing is listed from the first character whose width isn't found. Each
   missing width that's needed before any damage is named once, where it's first set on a chosen
   page. No width that the table has is named. Once those named are added,
-  [none is missing](src/missing_rules.stet) up to that point.
+  [none is missing](src/spec/missing_rules.stet) up to that point.
 - **Faults on a page.** The check of one command finds a fault just when the command:
   - is a character with no font selected,
   - unbalances or overfills the stack,

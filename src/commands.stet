@@ -4,8 +4,8 @@ must not panic
 
 import cursor { Cursor }
 import ./damage { Damage }
-import ./linking
-import ./opcodes
+import ./spec/linking
+import ./spec/opcodes
 
 pub type Command =
   | character(code: i32, Advance)  // set_char, set and put

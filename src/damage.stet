@@ -1,5 +1,5 @@
 // The ways in which a DVI file can be wrong, and how each is explained to the user.
-import ./ascii
+import ./spec/ascii
 
 // `offset` is where the command at fault starts, counted in bytes from 0.
 pub data Damage { offset: Int, problem: Problem }

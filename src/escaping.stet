@@ -1,7 +1,7 @@
 // Turns the bytes of a special or the comment into the text between its quotes.
 import codec
-import ./ascii
-import ./spelling
+import ./spec/ascii
+import ./spec/spelling
 
 // Whether a character is shown as it is, and not left for its bytes to be escaped as ASCII.
 table is_shown(code: Int) -> Bool {

@@ -1,8 +1,8 @@
 // The fonts that a file has defined so far.
 import codec
-import ./ascii
 import ./commands { FontDefinition }
 import ./damage { Problem }
+import ./spec/ascii
 import ./widths { FontSize }
 
 // `name` is in the form that the report prints and the width table uses.

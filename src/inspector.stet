@@ -4,15 +4,15 @@ import ./commands { Advance, Command, Page, Postamble, Preamble, Rule, Trailer }
 import ./damage { Damage, Problem }
 import ./fonts { Font, Fonts }
 import ./gaps { Gaps }
-import ./linking
-import ./opcodes
 import ./page_choice { PageChoice }
 import ./pen { Pen }
 import ./pixels { Extent, Pixels, Resolution, Scale }
-import ./stretches
+import ./spec/linking
+import ./spec/opcodes
+import ./spec/stretches
+import ./spec/typesetting { Entry, Machine, Item, Point }
 import ./structure
 import ./transcript { Transcript }
-import ./typesetting { Entry, Machine, Item, Point }
 import ./widths { MissingWidth, Widths }
 import ./zeros { Zeros }
 

@@ -9,16 +9,16 @@ import io
 import system
 import ./damage { Damage }
 import ./inspector { IncompleteTable }
-import ./linking
+import ./messages
 import ./page_choice
 import ./pixels { Resolution }
 import ./region
 import ./report
 import ./search
 import ./sieve { Selection, Sieve }
+import ./spec/linking
 import ./structure
 import ./widths { BadLine, Widths }
-import ./messages
 
 // Lists where each character and rule of a DVI file lands, and checks the file's backpointers.
 data Options {

@@ -1,12 +1,12 @@
 // Compares the whole listing of generated pages with a plain model of the spec. The model writes
 // each command's bytes and works out its effect, and calls none of the program's code.
 import ./inspector { IncompleteTable }
+import ./messages
 import ./page_choice { PageChoice, PageRange }
 import ./pixels { Resolution }
 import ./report
 import ./testing/sample_files { dvi, font, hex, number }
 import ./widths
-import ./messages
 
 type Pick = Int where 0 <= it <= 2
 type Dpi = Int where 1 <= it <= 30

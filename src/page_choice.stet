@@ -1,7 +1,7 @@
 // Which pages the user has chosen, by `--pages` and `--counts`.
 import ./commands { Page }
 import ./numbers
-import ./typesetting
+import ./spec/typesetting
 
 // An option that wasn't given passes every page.
 pub data PageChoice { ranges: List<PageRange>? = none, counts: CountPattern? = none }

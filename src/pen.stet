@@ -2,7 +2,7 @@
 import ./commands { Distance, Spacing }
 import ./damage { Problem }
 import ./pixels { Pixels, Scale }
-import ./typesetting { Registers }
+import ./spec/typesetting { Registers }
 
 // Everything that a push saves. A page starts with all of it at zero.
 pub type Position {

@@ -1,11 +1,11 @@
 // The report's layout. Each line has a command's byte offset, what it is, and then named values.
-import ./ascii
 import ./commands { Preamble, Units }
 import ./escaping
 import ./inspector { Finding, Place }
 import ./page_lines { Tally }
 import ./pixels { Resolution }
-import ./spelling
+import ./spec/ascii
+import ./spec/spelling
 
 pub fn line(offset: Size, finding: Finding, resolution: Resolution) -> Text {
   claim spelling.is_safe_line(result.bytes)

@@ -9,8 +9,8 @@
 // No pointer is ever followed. Each is compared with the place where its target was really found.
 import ./commands { Command, Postamble, Preamble, Trailer, Units }
 import ./damage { Damage, Pointer, Section, no_page }
-import ./linking { is_linked, is_linked_from }
-import ./opcodes
+import ./spec/linking { is_linked, is_linked_from }
+import ./spec/opcodes
 
 const version = 2
 const padding_byte = 223

@@ -1,6 +1,6 @@
 // A record of what has been told, for the claims to read. It takes no time or memory in a build.
 import ./inspector { Notice }
-import ./typesetting { Entry }
+import ./spec/typesetting { Entry }
 
 // The zeros are recorded apart, because the claims compare them with another account. The entries
 // depend on the table and the choice of pages, and the zeros only on the file's bytes.

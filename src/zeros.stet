@@ -1,7 +1,7 @@
 // Watches for a long stretch of commands that are each the byte 0. That's a valid command, which
 // sets character 0, but so many in a row suggest that the page was overwritten.
-import ./opcodes
-import ./stretches
+import ./spec/opcodes
+import ./spec/stretches
 
 // The claims don't use this, but their own `stretches.min_length`.
 pub const min_stretch = 64

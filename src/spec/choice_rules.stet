@@ -1,11 +1,11 @@
 // What a user relies on when choosing pages. These are about `typesetting`, which the inspector is
 // proved to follow.
-import ./commands { Command }
+import ../commands { Command }
+import ../page_choice { PageChoice }
+import ../pixels { Resolution, Scale }
+import ../widths { MissingWidth, Widths }
 import ./opcodes
-import ./page_choice { PageChoice }
-import ./pixels { Resolution, Scale }
 import ./typesetting { Entry, Machine }
-import ./widths { MissingWidth, Widths }
 
 // Choosing pages only takes the other pages and their marks out of the full listing, even with a
 // table that has just the widths that the chosen pages need.

@@ -1,12 +1,12 @@
 // What a file's commands put on its pages. This is written from the format's definition and the
 // README's "Pixels", for the claims to use. Damage only cuts a listing short, so what follows it
 // here means nothing.
-import ./commands { Command, Distance, Page, Postamble, Preamble, Rule, Trailer }
-import ./fonts { Font }
+import ../commands { Command, Distance, Page, Postamble, Preamble, Rule, Trailer }
+import ../fonts { Font }
+import ../page_choice { PageChoice }
+import ../pixels { Resolution, Scale }
+import ../widths { MissingWidth, Widths }
 import ./opcodes
-import ./page_choice { PageChoice }
-import ./pixels { Resolution, Scale }
-import ./widths { MissingWidth, Widths }
 
 // All that a push saves.
 pub spec data Registers { h: Int, v: Int, hh: Int, w: Int, x: Int, y: Int, z: Int }

@@ -1,6 +1,6 @@
 // What each command says, in terms of the file's bytes alone. This is written from the format's
 // definition for the claims to use, and shares nothing with the decoder but its types.
-import ./commands { Command, FontDefinition, Page, Postamble, Preamble, Rule, Trailer, Units }
+import ../commands { Command, FontDefinition, Page, Postamble, Preamble, Rule, Trailer, Units }
 import ./linking { byte, unsigned }
 
 // The command that starts at `at`. It means nothing if that one is undefined or cut short.

@@ -1,10 +1,10 @@
 // What a user relies on when the table isn't complete. These are about `typesetting.listing`, which
 // is what the inspector is proved to pass on.
+import ../page_choice { PageChoice }
+import ../pixels { Resolution, Scale }
+import ../widths { MissingWidth, Widths }
 import ./opcodes
-import ./page_choice { PageChoice }
-import ./pixels { Resolution, Scale }
 import ./typesetting { Entry, Machine }
-import ./widths { MissingWidth, Widths }
 
 // No width is named that the table has.
 pub proof fn named_widths_are_missing(
