@@ -3,7 +3,7 @@ import hint
 import ./commands { Advance, Command, Page, Postamble, Preamble, Rule, Trailer }
 import ./damage { Damage, Problem }
 import ./fonts { Font, Fonts }
-import ./gaps { Gaps }
+import ./missing_widths { MissingWidths }
 import ./page_choice { PageChoice }
 import ./pen { Pen }
 import ./pixels { Extent, Pixels, Resolution, Scale }
@@ -140,7 +140,7 @@ type Inspector {
   page_number: Int = 0,
   is_chosen: Bool = true,  // whether the latest page is
   max_depth: u16 = 0,      // The postamble has 16 bits for this.
-  gaps: Gaps = Gaps(),
+  missing_widths: MissingWidths = MissingWidths(),
 }
 
 fn Inspector.new(file: [u8], resolution: Resolution, choice: PageChoice) -> Inspector fails Damage {
@@ -154,7 +154,7 @@ fn Inspector.new(file: [u8], resolution: Resolution, choice: PageChoice) -> Insp
   Inspector { scale: Scale(preamble.units, resolution), choice }
 }
 
-fn Inspector.is_listing(self) -> Bool { @gaps.is_empty() }
+fn Inspector.is_listing(self) -> Bool { @missing_widths.is_empty() }
 
 // On a page that isn't chosen, and from the first missing width on, the pen doesn't move, and only
 // its depth means anything.
@@ -185,7 +185,7 @@ fn Inspector.step(edit self, file: [u8], offset: Size, command: Command, table: 
   finding = @run(command, table) catch e {
     match e {
       Problem(problem) => fail Damage { offset, problem }
-      MissingWidth(missing) => return if @gaps.add(missing) {
+      MissingWidth(missing) => return if @missing_widths.add(missing) {
         :missing_width(missing)
       } else {
         none
@@ -297,7 +297,7 @@ spec fn Inspector.machine(self) -> Machine {
     fonts: @fonts.defined(),
     page_number: @page_number,
     is_chosen: @is_chosen,
-    named: @gaps.found,
+    named: @missing_widths.found,
   }
 }
 

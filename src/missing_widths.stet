@@ -2,7 +2,7 @@
 import ./widths { MissingWidth }
 
 // A font's name is kept just once, since it may take 2,000 bytes and lack a million widths.
-pub type Gaps {
+pub type MissingWidths {
   codes_by_font: Map<Text, Set<i32>> = Map(),
   pub readonly found: ProofOnly<List<MissingWidth>> = proof_only([]),
 }
@@ -12,12 +12,12 @@ pub type Gaps {
       == (@codes_by_font.get(missing.font_name) is some(codes) and codes.has(missing.code))
   }
 
-pub fn Gaps.new() -> Gaps { Gaps {} }
+pub fn MissingWidths.new() -> MissingWidths { MissingWidths {} }
 
-pub fn Gaps.is_empty(self) -> Bool { @codes_by_font.is_empty() }
+pub fn MissingWidths.is_empty(self) -> Bool { @codes_by_font.is_empty() }
 
 // Returns whether this one is new.
-pub fn Gaps.add(edit self, missing: MissingWidth) -> Bool {
+pub fn MissingWidths.add(edit self, missing: MissingWidth) -> Bool {
   claim result == not (old @found).has(missing)
   claim @found == if result { old @found + [missing] } else { old @found }
 
