@@ -72,8 +72,10 @@ pub fn walk<E>(file: [u8], visit: fn(Size, Command) fails E) -> Size fails E | D
   }
 }
 
-// `walk` with nothing else to do, so that claims and tests can speak of the frame alone.
-pub fn check_frame(file: [u8]) -> Int fails Damage {
+// The program never calls this. It's `walk` with nothing else to do, so that the tests can try the
+// frame alone, and the claims can say that its check ends. They can't say so of `walk`, whose
+// `visit` may wait for the report's reader.
+fn check_frame(file: [u8]) -> Int fails Damage {
   claim if succeeds { is_linked(file) }
   claim if fails Damage { problem: :wrong_pointer(_, _, _), .. } { not is_linked(file) }
   claim terminates
