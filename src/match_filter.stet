@@ -19,8 +19,12 @@ pub fn MatchFilter.begin_page(edit self) {
 
 // Takes the next mark. A match goes to `keep` as soon as it's complete, so nothing is owed if the
 // listing stops. One that overlaps it then passes on only the characters that are new.
-pub fn MatchFilter.sift<E>(edit self, offset: Size, mark: Finding, keep: fn(Size, Finding) fails E)
-    fails E {
+pub inline fn MatchFilter.sift<E>(
+  edit self,
+  offset: Size,
+  mark: Finding,
+  keep: fn(Size, Finding) fails E,
+) fails E {
   :character(place, font, code) = mark else return
   is_match = @search.advance(code)
   if is_match or @search.partial > 0 {

@@ -31,9 +31,15 @@ pub fn Sieve.new(selection: Selection) -> Sieve {
   }
 }
 
-// Takes the next finding, and passes those that are kept to `print`, in file order.
-pub fn Sieve.sift<E>(edit self, offset: Size, finding: Finding, print: fn(Size, Finding) fails E)
-    fails E {
+// Takes the next finding, and passes those that are kept to `print`, in file order. This and the
+// steps that it takes for each mark are inline, since calls made a narrowed run a few percent
+// slower.
+pub inline fn Sieve.sift<E>(
+  edit self,
+  offset: Size,
+  finding: Finding,
+  print: fn(Size, Finding) fails E,
+) fails E {
   match finding {
     :preamble(_) | :trailer(_) => print(offset, finding)
     :font(_) => if @is_past_pages { print(offset, finding) }
@@ -56,7 +62,6 @@ pub fn Sieve.tally(self, page_count: Size) -> Tally { @lines.tally(page_count) }
 fn Sieve.keeps_every_mark(self) -> Bool { @matches is none and @region is none }
 
 // The search has to come before the region, since a match may have characters outside it.
-// This runs for every mark, and is inline because a call here slows the whole run.
 inline fn Sieve.sift_mark<E>(
   edit self,
   offset: Size,
