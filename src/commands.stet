@@ -64,7 +64,7 @@ pub const preamble_opcode: u8 = 247
 type OperandSize = Int where 1 <= it <= 4
 
 // Returns the command that starts at `offset`, and the offset of the one after it.
-pub fn decode(file: [u8], offset: Size) -> (Command, Size) fails Damage {
+pub inline fn decode(file: [u8], offset: Size) -> (Command, Size) fails Damage {
   require offset <= file.size
   claim if succeeds { offset < result.1 <= file.size }
   claim if succeeds { result.1 == offset + linking.command_size(file, offset) }

@@ -1,5 +1,4 @@
 // Carries out a DVI file's commands, and says what each of them puts where.
-import hint
 import ./commands { Advance, Command, Page, Postamble, Preamble, Rule, Trailer }
 import ./damage { Damage, Problem }
 import ./fonts { Font, Fonts }
@@ -118,7 +117,6 @@ fn list_findings<E>(
     prove offset < file.size and command == opcodes.command_at(file, offset)
     spec next = opcodes.next_command(file, offset)
     if watch.advance(file, offset) is some(start) {
-      hint.cold_path()  // Without this, a second call of `tell` slows every command.
       transcript.pass_on(offset, :zeros(start), tell)
     }
 
@@ -160,8 +158,15 @@ fn Inspector.is_listing(self) -> Bool { @missing_widths.is_empty() }
 // its depth means anything.
 fn Inspector.is_placing(self) -> Bool { @is_chosen and @is_listing() }
 
-// Runs the command at `offset`, and places any damage there. Only the claims read `file`.
-fn Inspector.step(edit self, file: [u8], offset: Size, command: Command, table: Widths) -> Notice? {
+// Runs the command at `offset`, and places any damage there. Only the claims read `file`. This,
+// `commands.decode` and `Transcript.pass_on` are inline, since the walk is slower if it calls them.
+inline fn Inspector.step(
+  edit self,
+  file: [u8],
+  offset: Size,
+  command: Command,
+  table: Widths,
+) -> Notice? {
   claim if succeeds and offset < file.size and command == opcodes.command_at(file, offset) {
     pending = (old self).yet_to_list(file, offset, table)
     later = @yet_to_list(file, opcodes.next_command(file, offset), table)

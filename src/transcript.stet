@@ -16,7 +16,7 @@ pub spec fn Transcript.names_a_width(self) -> Bool {
 }
 
 // Passing a notice on is the only way to add it to the record.
-pub fn Transcript.pass_on<E>(
+pub inline fn Transcript.pass_on<E>(
   edit self,
   offset: Size,
   notice: Notice,
