@@ -70,15 +70,28 @@ pub inline fn decode(file: [u8], offset: Size) -> (Command, Size) fails Damage {
   claim if succeeds { result.1 == offset + linking.command_size(file, offset) }
   claim if succeeds { result.0 == opcodes.command_at(file, offset) }
 
-  // An undefined opcode is never decoded. The claim above leaves that open, since `command_at`
-  // gives a nop for one.
-  claim if succeeds { file[offset] <= 249 }
+  // This overlaps the claim above, and stays for two reasons. It says that an undefined opcode is
+  // never decoded, where `command_at` gives a nop. And it gives the pointers in `linking`'s terms,
+  // without which the proof of `structure.walk` is slow and unsteady.
+  claim if succeeds { is_read_from(result.0, file, offset) }
 
   var input = cursor.new(file[offset..])
   opcode = input.u8() catch _ { fail Damage { offset, problem: :cut_short } }
   if opcode > 249 { fail Damage { offset, problem: :undefined_opcode(opcode) } }
   command = read_command(opcode, edit input) catch _ { fail Damage { offset, problem: :cut_short } }
   (command, file.size - input.remaining())
+}
+
+// The commands that frame the pages come from their own opcodes only, with the pointers that
+// follow.
+spec fn is_read_from(command: Command, file: [u8], at: Int) -> Bool {
+  match command {
+    :begin_page(page) => file[at] == 139 and page.previous_page == linking.pointer(file, at + 41)
+    :preamble(_) => file[at] == 247
+    :postamble(post) => file[at] == 248 and post.last_page == linking.pointer(file, at + 1)
+    :trailer(trailer) => file[at] == 249 and trailer.postamble == linking.pointer(file, at + 1)
+    else => file[at] != 139 and file[at] < 247
+  }
 }
 
 fn read_command(opcode: u8, edit input: Cursor) -> Command {
